@@ -1,0 +1,94 @@
+// A ground plan, which is all that the crew is given, and what it takes to solve one.
+import ./canvas { Height, Pole, Square, roof_height }
+
+pub type Extent = Int where 1 <= it <= 9
+
+// A `roof` height has to be met exactly. Over the `trapeze`, the roof may also be higher.
+pub type Kind = roof | trapeze
+
+pub data Measurement { square: Square, height: Height, kind: Kind = :roof }
+
+pub data Plan {
+  columns: Extent,
+  rows: Extent,
+  ring: List<Square>,
+  // The height of each pole that has to be placed.
+  stock: List<Height>,
+  measurements: List<Measurement>,
+}
+
+// How the roof over a square compares with what the plan asks for there.
+pub type Fit = too_low | met | too_high
+
+pub fn Measurement.fit(self, poles: [Pole]) -> Fit {
+  roof = roof_height(poles, @square)
+  if roof < @height { return :too_low }
+  if roof > @height and @kind is :roof { return :too_high }
+  :met
+}
+
+// Whether the square is on the ground, and outside the ring.
+pub fn Plan.allows_pole_on(self, square: Square) -> Bool {
+  square.column < @columns and square.row < @rows and not @ring.has(square)
+}
+
+// Every square of the ground, in reading order.
+pub fn Plan.squares(self) -> List<Square> {
+  claim every square: Square {
+    result.has(square) == (square.column < @columns and square.row < @rows)
+  }
+
+  var squares = List<Square>()
+  for row in 0..@rows {
+    for column in 0..@columns { squares.push(Square { column, row }) }
+  }
+
+  squares
+}
+
+// The poles stand where poles may, and no two are on one square.
+pub spec fn is_pitched_on(plan: Plan, poles: [Pole]) -> Bool {
+  poles.all_distinct(pole => pole.square) and every pole in poles {
+    pole.square.column < plan.columns
+      and pole.square.row < plan.rows
+      and not plan.ring.has(pole.square)
+  }
+}
+
+// The rules of the puzzle.
+pub spec fn solves(plan: Plan, poles: [Pole]) -> Bool {
+  is_pitched_on(plan, poles)
+    and is_permutation(poles.map(pole => pole.height), plan.stock)
+    and every measurement in plan.measurements {
+      match measurement.kind {
+        :roof => roof_height(poles, measurement.square) == measurement.height
+        :trapeze => roof_height(poles, measurement.square) >= measurement.height
+      }
+    }
+}
+
+pub fn Plan.is_solved_by(self, poles: [Pole]) -> Bool {
+  claim result == solves(self, poles)
+
+  heights = poles.map(pole => pole.height)
+  (heights + @stock).all(height => count_of(heights, height) == count_of(@stock, height))
+    and poles.all(pole => @allows_pole_on(pole.square))
+    and are_apart(poles)
+    and @measurements.all(measurement => measurement.fit(poles) is :met)
+}
+
+pub fn count_of(heights: [Height], height: Height) -> Size {
+  claim result == heights.count_of(height)
+
+  heights.count(other => other == height)
+}
+
+fn are_apart(poles: [Pole]) -> Bool {
+  claim result == poles.all_distinct(pole => pole.square)
+
+  for index, pole in poles {
+    if poles[..index].any(earlier => earlier.square == pole.square) { return false }
+  }
+
+  true
+}
