@@ -1,13 +1,19 @@
 // Works out which squares each pole can't stand on. Nothing here is given an answer or the player's
 // poles, so a hint can only come from what's printed on the plan.
 //
-// A *spot* is a square where a pole of some height hasn't been ruled out.
+// A *spot* is a square where a pole of some height hasn't been ruled out. A *need* is a
+// measurement above the ground, which some pole has to hold up.
 import ./canvas { Height, Pole, Square }
 import ./plan { Measurement, Plan, solves }
+
+part proofs/deduce
 
 pub type Reason =
   // From each of the squares, the pole would lift the canvas above one of these measurements.
   | too_tall(List<Measurement>)
+  // No pole can hold up two of these needs, and just as many poles as needs can reach them. So each
+  // of those poles has to hold one up, which this one wouldn't do from any of the squares.
+  | needed(needs: List<Measurement>, poles: List<Height>)
 
 // No pole of this height stands on any of these squares.
 pub data Hint { height: Height, squares: List<Square>, reason: Reason }
@@ -19,8 +25,9 @@ pub fn Hint.rules_out(self, pole: Pole) -> Bool {
 // Each hint may rely on the ones before it. `spots` is what they leave.
 pub data Deduction { hints: List<Hint>, spots: List<Pole> }
 
-// Rules out squares until there's no more to be said.
-pub fn deduce(plan: Plan) -> Deduction {
+// Rules out squares until there's no more to be said. `depth` is the most needs that one hint may
+// weigh together.
+pub fn deduce(plan: Plan, depth: Size) -> Deduction {
   claim every poles: List<Pole> {
     if solves(plan, poles) {
       are_among(poles, result.spots) and are_spared(poles, result.hints)
@@ -28,7 +35,7 @@ pub fn deduce(plan: Plan) -> Deduction {
   }
 
   var hints = List<Hint>(), spots = all_spots(plan)
-  while next_hint(plan, spots) is some(hint) {
+  while next_hint(plan, spots, depth) is some(hint) {
     invariant every poles: List<Pole> {
       if solves(plan, poles) { are_among(poles, spots) and are_spared(poles, hints) }
     }
@@ -72,15 +79,20 @@ fn all_spots(plan: Plan) -> List<Pole> {
   heights_in(plan).flat_map(height => squares.map(square => Pole { square, height }))
 }
 
-fn next_hint(plan: Plan, spots: [Pole]) -> Hint? {
+// Returns the simplest hint that rules out any of the spots.
+fn next_hint(plan: Plan, spots: [Pole], depth: Size) -> Hint? {
   claim if result is some(hint) {
     every poles: List<Pole> {
-      if solves(plan, poles) { is_spared(poles, hint) }
+      if solves(plan, poles) and are_among(poles, spots) { is_spared(poles, hint) }
     }
   }
 
-  spot = try spots.first_where(spot => is_too_tall(plan, spot))
-  too_tall_hint(plan, spots, spot.height)
+  if spots.first_where(spot => is_too_tall(plan, spot)) is some(spot) {
+    return too_tall_hint(plan, spots, spot.height)
+  }
+
+  (needs, height) = try find_demand(plan, spots, depth)
+  needed_hint(plan, spots, needs, height)
 }
 
 pub fn overshoots(pole: Pole, measurement: Measurement) -> Bool {
@@ -99,4 +111,87 @@ fn too_tall_hint(plan: Plan, spots: [Pole], height: Height) -> Hint {
   ruled_out = spots.filter(spot => spot.height == height and is_too_tall(plan, spot))
   exceeded = plan.measurements.filter(each => ruled_out.any(spot => overshoots(spot, each)))
   Hint { height, squares: ruled_out.map(spot => spot.square), reason: :too_tall(exceeded) }
+}
+
+fn holds_up(pole: Pole, need: Measurement) -> Bool { pole.lift(need.square) >= need.height }
+
+fn holds_any(pole: Pole, needs: [Measurement]) -> Bool { needs.any(need => holds_up(pole, need)) }
+
+// Whether the needs take a pole each, because none of the spots holds up two of them.
+fn are_separate(needs: [Measurement], spots: [Pole]) -> Bool {
+  spots.all(spot => needs.count(need => holds_up(spot, need)) <= 1)
+}
+
+fn can_reach(height: Height, needs: [Measurement], spots: [Pole]) -> Bool {
+  spots.any(spot => spot.height == height and holds_any(spot, needs))
+}
+
+// The height of each pole that has a spot from which it holds up one of the needs.
+fn poles_reaching(plan: Plan, needs: [Measurement], spots: [Pole]) -> List<Height> {
+  plan.stock.filter(height => can_reach(height, needs, spots))
+}
+
+// The spots from which a pole of this height would hold up none of the needs.
+fn idle_spots(height: Height, needs: [Measurement], spots: [Pole]) -> List<Pole> {
+  spots.filter(spot => spot.height == height and not holds_any(spot, needs))
+}
+
+// Returns the hint that the poles of this height are all taken up by the needs, if they are. It
+// trusts nothing about its arguments, so the search that proposes them needs no proof.
+fn needed_hint(plan: Plan, spots: [Pole], needs: [Measurement], height: Height) -> Hint? {
+  claim if result is some(hint) {
+    every poles: List<Pole> {
+      if solves(plan, poles) and are_among(poles, spots) { is_spared(poles, hint) }
+    }
+  }
+
+  reaching = poles_reaching(plan, needs, spots)
+  is_taken_up = needs.all(need => need.height > 0 and plan.measurements.has(need))
+    and are_separate(needs, spots)
+    and reaching.size == needs.size
+    and can_reach(height, needs, spots)
+  if not is_taken_up { return none }
+
+  prove every poles: List<Pole> {
+    if solves(plan, poles) and are_among(poles, spots) {
+      every pole in poles { pole.height != height or holds_any(pole, needs) }
+    }
+  } by {
+    none_is_idle(plan, poles, spots, needs)
+  }
+
+  squares = idle_spots(height, needs, spots).map(spot => spot.square)
+  Hint { height, squares, reason: :needed(needs, reaching) }
+}
+
+// Searches for needs that take up every pole that can reach them, and the height of one such pole
+// that still has idle spots. It prefers the fewest needs, and then the most spots.
+fn find_demand(plan: Plan, spots: [Pole], depth: Size) -> (List<Measurement>, Height)? {
+  all_needs = plan.measurements.filter(measurement => measurement.height > 0)
+
+  // Each group is kept with the position of the first need that may join it.
+  var groups: List<(List<Measurement>, Size)> = [([], 0)]
+  for size in 1..=depth {
+    var larger = List<(List<Measurement>, Size)>()
+    var best: (List<Measurement>, Height)? = none, most_idle = 0
+    for (group, first) in groups {
+      for next in first..all_needs.size {
+        needs = copy group + [all_needs[next]]
+        if not are_separate(needs, spots) { continue }
+        reaching = poles_reaching(plan, needs, spots)
+        if reaching.size <= depth { larger.push((needs, next + 1)) }
+        if reaching.size != size { continue }
+
+        for height in reaching {
+          idle = idle_spots(height, needs, spots).size
+          if idle > most_idle { (best, most_idle) = (some((needs, height)), idle) }
+        }
+      }
+    }
+
+    if best is not none { return best }
+    groups = larger
+  }
+
+  none
 }

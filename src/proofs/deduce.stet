@@ -1,0 +1,68 @@
+part of deduce
+
+// In a solution, needs that are separate keep as many poles busy as there are needs.
+proof fn takes_a_pole_each(poles: [Pole], needs: [Measurement]) {
+  require every need in needs {
+    any pole in poles { holds_up(pole, need) }
+  }
+
+  require every pole in poles { needs.count(need => holds_up(pole, need)) <= 1 }
+  claim poles.count(pole => any need in needs { holds_up(pole, need) }) >= needs.size
+
+  if needs.size > 0 {
+    rest = needs[1..]
+    prove needs == [needs[0]] + rest
+    prove every pole in poles {
+      needs.count(need => holds_up(pole, need))
+        == Int(holds_up(pole, needs[0])) + rest.count(need => holds_up(pole, need))
+    }
+
+    prove every pole in poles {
+      if holds_up(pole, needs[0]) {
+        every need in rest { not holds_up(pole, need) }
+      }
+    } by {
+      count_range(rest, need => holds_up(pole, need))
+    }
+
+    takes_a_pole_each(poles, rest)
+    counts_fewer(
+      poles,
+      pole => any need in rest { holds_up(pole, need) },
+      pole => any need in needs { holds_up(pole, need) },
+    )
+  }
+}
+
+// A test that passes some item more than another does has the higher count.
+proof fn counts_fewer(poles: [Pole], narrow: fn(Pole) -> Bool, wide: fn(Pole) -> Bool) {
+  require every pole in poles { wide(pole) or not narrow(pole) }
+  claim poles.count(narrow) <= poles.count(wide)
+  claim if (any pole in poles { wide(pole) and not narrow(pole) }) {
+    poles.count(narrow) < poles.count(wide)
+  }
+}
+
+// If no more poles can reach the needs than there are needs, none of those poles can be spared.
+proof fn none_is_idle(plan: Plan, poles: List<Pole>, spots: [Pole], needs: [Measurement]) {
+  require spots.size <= 1 << 48, needs.size <= 1 << 48, poles.size <= 1 << 48
+  require solves(plan, poles), are_among(poles, spots), are_separate(needs, spots)
+  require every need in needs { need.height > 0 and plan.measurements.has(need) }
+  require plan.stock.count(height => can_reach(height, needs, spots)) == needs.size
+  claim every pole in poles {
+    holds_any(pole, needs) or not can_reach(pole.height, needs, spots)
+  }
+
+  takes_a_pole_each(poles, needs)
+  permutation_sum(
+    poles.map(pole => pole.height),
+    plan.stock,
+    height => Int(can_reach(height, needs, spots)),
+  )
+  prove poles.count(pole => can_reach(pole.height, needs, spots)) == needs.size
+  counts_fewer(
+    poles,
+    pole => any need in needs { holds_up(pole, need) },
+    pole => can_reach(pole.height, needs, spots),
+  )
+}
