@@ -22,6 +22,8 @@ pub fn Hint.rules_out(self, pole: Pole) -> Bool {
   pole.height == @height and @squares.has(pole.square)
 }
 
+pub fn is_ruled_out(pole: Pole, hints: [Hint]) -> Bool { hints.any(hint => hint.rules_out(pole)) }
+
 // Each hint may rely on the ones before it. `spots` is what they leave.
 pub data Deduction { hints: List<Hint>, spots: List<Pole> }
 
@@ -34,10 +36,22 @@ pub fn deduce(plan: Plan, depth: Size) -> Deduction {
     }
   }
 
+  claim every pole: Pole {
+    if plan.stock.has(pole.height) and plan.allows_pole_on(pole.square) {
+      result.spots.has(pole) or is_ruled_out(pole, result.hints)
+    }
+  }
+
   var hints = List<Hint>(), spots = all_spots(plan)
   while next_hint(plan, spots, depth) is some(hint) {
     invariant every poles: List<Pole> {
       if solves(plan, poles) { are_among(poles, spots) and are_spared(poles, hints) }
+    }
+
+    invariant every pole: Pole {
+      if plan.stock.has(pole.height) and plan.allows_pole_on(pole.square) {
+        spots.has(pole) or is_ruled_out(pole, hints)
+      }
     }
 
     spots.retain(spot => not hint.rules_out(spot))
