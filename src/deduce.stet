@@ -181,7 +181,11 @@ fn needed_hint(plan: Plan, spots: [Pole], needs: [Measurement], height: Height) 
 // Searches for needs that take up every pole that can reach them, and the height of one such pole
 // that still has idle spots. It prefers the fewest needs, and then the most spots.
 fn find_demand(plan: Plan, spots: [Pole], depth: Size) -> (List<Measurement>, Height)? {
-  all_needs = plan.measurements.filter(measurement => measurement.height > 0)
+  // A group can be reached by all of the poles that reach its members, so a need that has too many
+  // is no use in any group.
+  all_needs = plan.measurements.filter(need => {
+    need.height > 0 and poles_reaching(plan, [need], spots).size <= depth
+  })
 
   // Each group is kept with the position of the first need that may join it.
   var groups: List<(List<Measurement>, Size)> = [([], 0)]

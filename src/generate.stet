@@ -1,0 +1,101 @@
+// Makes puzzles, by pitching a tent, measuring all of its roof, and then rubbing out every
+// measurement that the hints can do without.
+import random { Rng }
+import ./canvas { Height, Pole, Square, roof_height }
+import ./plan { Extent, Measurement, Plan }
+import ./puzzle { Puzzle }
+
+// `depth` is how many measurements the hardest step of a solution weighs together.
+pub table Tent | columns: Extent | rows: Extent | ring_width: Extent | poles: Size | depth: Size {
+  small        | 6               | 6            | 2                  | 3           | 1
+  medium       | 7               | 7            | 3                  | 4           | 2
+  large        | 9               | 7            | 3                  | 6           | 3
+}
+
+// The poles that a tent's are drawn from.
+table wagon(tent: Tent) -> List<Height> {
+  :small  => [6, 5, 4, 3]
+  :medium => [7, 6, 5, 5, 4, 4, 3]
+  :large  => [8, 7, 6, 6, 5, 5, 4, 4, 3]
+}
+
+const min_headroom = 3
+
+// The same tent and number always give the same puzzle.
+pub fn generate(tent: Tent, number: Int) -> Puzzle {
+  var rng = random.stream(number, Int(tent))
+  loop {
+    if draft(tent, edit rng) is some(puzzle) and is_worth_playing(puzzle, tent) { return puzzle }
+  }
+}
+
+// It has only a few roof heights, and can't be solved as easily as a smaller tent.
+fn is_worth_playing(puzzle: Puzzle, tent: Tent) -> Bool {
+  puzzle.plan.measurements.count(each => each.kind is :roof) <= 2 * tent.poles
+    and Puzzle.of(puzzle.plan, tent.depth - 1) is none
+}
+
+// Returns none if the poles happen to make a poor tent.
+fn draft(tent: Tent, edit rng: Rng) -> Puzzle? {
+  var plan = Plan {
+    columns: tent.columns,
+    rows: tent.rows,
+    ring: choose_ring(tent, edit rng),
+    stock: rng.sample(wagon(tent), tent.poles).sorted().reversed(),
+    measurements: [],
+  }
+
+  poles = pitch(plan, edit rng)
+  if not poles.all(pole => is_peak(pole, poles)) { return none }
+
+  trapeze = try hang_trapeze(plan.ring, poles, edit rng)
+
+  // A measurement at the foot of a pole would give that pole away.
+  var squares = plan.squares().filter(square => {
+    not poles.any(pole => pole.square == square) and not trapeze.any(each => each.square == square)
+  })
+
+  rng.shuffle(edit squares)
+  plan.measurements =
+    trapeze + squares.map(square => Measurement { square, height: roof_height(poles, square) })
+  thin_out(try Puzzle.of(plan, tent.depth), tent.depth)
+}
+
+// A square block, with at least one square between it and each edge.
+fn choose_ring(tent: Tent, edit rng: Rng) -> List<Square> {
+  width = tent.ring_width
+  west = rng.between(1, tent.columns - width - 1)
+  north = rng.between(1, tent.rows - width - 1)
+  List.filled_by(width * width, i => Square { column: west + i % width, row: north + i / width })
+}
+
+fn pitch(plan: Plan, edit rng: Rng) -> List<Pole> {
+  var squares = plan.squares().filter(square => plan.allows_pole_on(square))
+  rng.shuffle(edit squares)
+  List.filled_by(plan.stock.size, i => Pole { square: squares[i], height: plan.stock[i] })
+}
+
+// Whether the pole stands above the canvas that the others would hold up without it.
+fn is_peak(pole: Pole, poles: [Pole]) -> Bool {
+  poles.all(other => other == pole or other.lift(pole.square) < pole.height)
+}
+
+// The trapeze swings along one row of the ring, and needs all the room that there is.
+fn hang_trapeze(ring: [Square], poles: [Pole], edit rng: Rng) -> List<Measurement>? {
+  row = ring[rng.below(ring.size)].row
+  span = ring.filter(square => square.row == row)
+  height = span.map(square => roof_height(poles, square)).min() else panic("the ring has that row")
+  if height < min_headroom { return none }
+  span.map(square => Measurement { square, height, kind: :trapeze })
+}
+
+// Tries the puzzle without each roof height in turn, and leaves out those that it can spare.
+fn thin_out(full: Puzzle, depth: Size) -> Puzzle {
+  var puzzle = full, trial = copy full.plan
+  for spare in full.plan.measurements.filter(each => each.kind is :roof) {
+    trial.measurements = puzzle.plan.measurements.filter(each => each != spare)
+    if Puzzle.of(trial, depth) is some(thinner) { puzzle = thinner }
+  }
+
+  puzzle
+}

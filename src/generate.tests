@@ -1,0 +1,39 @@
+import ./exhaustive { all_solutions }
+
+test "a search of every arrangement finds just the one solution" {
+  set_time_limit(120s)
+  puzzle = generate(each(Tent.all), each(1..=5))
+  expect all_solutions(puzzle.plan) == [puzzle.answer]
+}
+
+test "any number gives a small puzzle with one solution" (number: Int) {
+  puzzle = generate(:small, number)
+  expect all_solutions(puzzle.plan) == [puzzle.answer]
+}
+
+test "a plan has a ring, a trapeze over it, and only a few roof heights" {
+  tent = each(Tent.all)
+  plan = generate(tent, each(6..=8)).plan
+  trapeze = plan.measurements.filter(each => each.kind is :trapeze)
+  expect plan.stock.size == tent.poles and plan.stock.first() != plan.stock.last()
+  expect plan.ring.size == tent.ring_width * tent.ring_width
+  expect trapeze.size == tent.ring_width
+  expect trapeze.all(each => plan.ring.has(each.square) and each.height >= 3)
+  expect 0 < plan.measurements.size - trapeze.size <= 2 * tent.poles
+  expect plan.measurements.all(each => plan.squares().has(each.square))
+}
+
+test "the hardest hint weighs more measurements together in a larger tent" {
+  (tent, hardest) = each((Tent.small, 1), (Tent.medium, 2), (Tent.large, 3))
+  weighed = generate(tent, 9).hints.map(hint => match hint.reason {
+    :too_tall(_) => 0
+    :needed(needs, _) => needs.size
+  })
+
+  expect weighed.max() == hardest
+}
+
+test "a number always gives the same plan, and the next number another" {
+  expect generate(:medium, 7).plan == generate(:medium, 7).plan
+  expect generate(:medium, 7).plan != generate(:medium, 8).plan
+}
