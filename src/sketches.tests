@@ -1,6 +1,7 @@
 // Short ways for tests to write squares, poles and plans.
 import ./canvas { Pole, Square }
 import ./plan { Measurement, Plan }
+import ./puzzle { Puzzle }
 
 // Reads a name such as "c4".
 pub fn at(name: Str) -> Square {
@@ -34,4 +35,15 @@ pub fn plan_from(stock: Str, rows: [Str]) -> Plan {
     stock: stock.bytes.map(digit => Int(digit - '0')),
     measurements,
   }
+}
+
+// A puzzle that's small enough to follow by hand. Its answer is "4d1 2b3 2f3".
+pub fn sample_puzzle() -> Puzzle {
+  rows = [
+    "1 . 3  . 3 .",
+    ". . o t3 . .",
+    "1 . .  . . .",
+    "0 1 .  . 0 1",
+  ]
+  Puzzle.of(plan_from("422", rows), 2) else panic("the sample has one solution")
 }

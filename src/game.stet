@@ -1,0 +1,78 @@
+// One puzzle, and the player's work on it. This module knows nothing about the screen.
+import ./canvas { Height, Pole, Square }
+import ./plan { count_of, is_pitched_on, solves }
+import ./puzzle { Puzzle }
+
+pub type Game { pub readonly puzzle: Puzzle, pub readonly poles: List<Pole> = [] }
+  // No pole is in the ring or off the ground, and no two are on one square.
+  claim is_pitched_on(@puzzle.plan, @poles)
+  // Only the given poles are used.
+  claim every height: Height {
+    @poles.count(pole => pole.height == height) <= @puzzle.plan.stock.count_of(height)
+  }
+
+pub type Refusal = no_such_pole | not_allowed_there | all_in_use
+
+pub fn Game.new(take puzzle: Puzzle) -> Game { Game { puzzle } }
+
+pub fn Game.pole_on(self, square: Square) -> Pole? {
+  @poles.first_where(pole => pole.square == square)
+}
+
+// How many poles of this height are still to be placed.
+pub fn Game.spare(self, height: Height) -> Int {
+  count_of(@puzzle.plan.stock, height) - @poles.count(pole => pole.height == height)
+}
+
+// Puts a pole up, in place of any that's on its square. If it's the only one of its height and is
+// already up, it moves. Of equal poles, the player has to say which one moves, by taking it down.
+pub fn Game.place(edit self, pole: Pole) {
+  claim @puzzle == old @puzzle
+  claim if succeeds { @poles.has(pole) } else { @poles == old @poles }
+  claim if @puzzle.plan.allows_pole_on(pole.square) and (old self).spare(pole.height) > 0 {
+    succeeds
+  }
+
+  claim every other in old @poles {
+    other.square == pole.square or other.height == pole.height or @poles.has(other)
+  }
+
+  given = count_of(@puzzle.plan.stock, pole.height)
+  if given == 0 { fail Refusal.no_such_pole }
+  if not @puzzle.plan.allows_pole_on(pole.square) { fail Refusal.not_allowed_there }
+
+  staying = @poles.filter(other => stays(other, pole, given))
+
+  if staying.count(other => other.height == pole.height) >= given { fail Refusal.all_in_use }
+
+  prove every height: Height {
+    staying.count(other => other.height == height) <= @poles.count(other => other.height == height)
+  } by {
+    filter_counts_fewer(@poles, other => stays(other, pole, given), height)
+  }
+
+  @poles = staying + [pole]
+}
+
+fn stays(pole: Pole, placed: Pole, given: Size) -> Bool {
+  pole.square != placed.square and (given > 1 or pole.height != placed.height)
+}
+
+proof fn filter_counts_fewer(poles: [Pole], keeps: fn(Pole) -> Bool, height: Height) {
+  claim poles.filter(keeps).count(pole => pole.height == height)
+    <= poles.count(pole => pole.height == height)
+}
+
+pub fn Game.take_down(edit self, square: Square) {
+  claim @puzzle == old @puzzle
+  claim @poles == (old @poles).filter(pole => pole.square != square)
+
+  @poles.retain(pole => pole.square != square)
+}
+
+// This goes by the rules, and not by comparing with the answer.
+pub fn Game.is_won(self) -> Bool {
+  claim result == solves(@puzzle.plan, @poles)
+
+  @puzzle.plan.is_solved_by(@poles)
+}

@@ -1,0 +1,32 @@
+import ./sketches { at, poles_at, sample_puzzle }
+
+fn after_placing(sketch: Str) -> Game {
+  var game = Game.new(sample_puzzle())
+  for pole in poles_at(sketch) { game.place(pole) }
+  game
+}
+
+test "the game is won when the last pole is in its place, and not before" {
+  expect not after_placing("4d1 2b3").is_won() and not after_placing("4d1 2b3 2f2").is_won()
+  expect after_placing(each("4d1 2b3 2f3", "2f3 4d1 2b3")).is_won()
+}
+
+test "a pole is refused in the ring, off the ground, or if it wasn't given" {
+  expect after_placing(each("4c2", "4d2", "4g1", "4a5")) fails :not_allowed_there
+  expect after_placing("3a1") fails :no_such_pole
+}
+
+test "the only pole of its height moves, but one of a pair has to be taken down first" {
+  expect after_placing("4a1 4b1").poles == poles_at("4b1")
+  expect after_placing("2a1 2b1 2c1") fails :all_in_use
+
+  var game = after_placing("2a1 2b1")
+  game.take_down(at("a1"))
+  expect game.poles == poles_at("2b1") and game.spare(2) == 1
+}
+
+test "a pole takes the place of the one on its square" {
+  game = after_placing("2a1 4a1")
+  expect game.poles == poles_at("4a1") and game.spare(2) == 2 and game.spare(4) == 0
+  expect after_placing("2a1 2b1 2a1").poles == poles_at("2b1 2a1")
+}
