@@ -6,7 +6,8 @@ import io
 import screen_io { ScreenIo }
 import terminal
 import extra/term_ui as ui
-import ./canvas { Pole, Square }
+import ./app { App }
+import ./generate { generate }
 import ./view
 
 // Poles for the Big Top: place the tent poles so that the canvas meets every measurement.
@@ -16,11 +17,13 @@ data Options is cli.Cli {}
 const time_to_stop = 5s
 
 // Takes over the terminal, runs the view until it ends, and then puts the terminal back.
-fn run_on_screen(edit poles: List<Pole>) -> ui.Ending {
+fn run_on_screen(edit app: App) -> ui.Ending {
   (ending, received) = terminal.full_screen(time_to_stop, screen => with ScreenIo = screen.io() {
-    ui.run(edit poles, (edit draft, edit provider) => with ui.View = edit provider {
-      view.show(draft)
-    })
+    ui.run(
+      edit app,
+      ui.Options { uses_mouse: false },
+      (edit draft, edit provider) => with ui.View = edit provider { view.show(edit draft) },
+    )
   })
 
   // If a signal stopped the program, it exits by that signal once main has returned.
@@ -30,8 +33,8 @@ fn run_on_screen(edit poles: List<Pole>) -> ui.Ending {
 
 fn main() -> u8 {
   _ = cli.read<Options>("bigtop") catch e { return cli.report(e) }
-  var poles: List<Pole> = [Pole { square: Square { column: 4, row: 3 }, height: 5 }]
-  ending = run_on_screen(edit poles) catch e {
+  var app = App.new(generate(:small, Random.below(100_000)))
+  ending = run_on_screen(edit app) catch e {
     return io.report(1, "bigtop: can't use the terminal: {e}")
   }
 

@@ -1,16 +1,91 @@
 // What the screen shows, and what each key does.
 import extra/term_ui as ui
-import ./canvas { Pole, Square, roof_height }
+import extra/tui { Run, Style }
+import ./app { App }
+import ./deduce { heights_in }
+import ./ground_view
+import ./paints
+import ./plan
+import ./words
 
-pub fn show(poles: [Pole]) {
-  ui.panel(
-    "Poles for the Big Top",
-    height: :fill,
-    () => for row in 0..7 {
-      heights = List.filled_by(9, column => "{roof_height(poles, Square { column, row })}")
-      ui.label(heights.join(" "))
-    },
-  )
-  if ui.is_pressed(:char('q'), help: "quit") { ui.quit() }
-  ui.key_help()
+const min_columns = 80
+const min_rows = 24
+
+// There's room for the largest tent, so that nothing moves from one plan to the next.
+const plan_width = ground_view.margin + 9 * ground_view.square_width
+const plan_height = 1 + 7 * ground_view.square_height
+
+const legend = "▲ pole   =4 roof exactly 4   ≥4 trapeze, roof 4 or more   ░ ring"
+const key_list = "arrows move  1-9 place  Space put/lift  Tab pick  q quit"
+
+// This runs again after every key or timer, so the state changes only inside handlers.
+pub fn show(edit app: App) {
+  ui.with_size((columns, rows) => {
+    if columns < min_columns or rows < min_rows {
+      ui.text("The tent needs a window of at least {min_columns} by {min_rows}. Press q to quit.")
+    } else {
+      ui.column(width: :fixed(min_columns), height: :fixed(min_rows), () => play_screen(app))
+      handle_keys(edit app)
+    }
+  })
+
+  if ui.is_pressed(:char('q')) { ui.quit() }
+}
+
+fn play_screen(app: App) {
+  ui.label("POLES FOR THE BIG TOP", style: Style { bold: true })
+  ui.canvas(width: :fixed(plan_width), height: :fixed(plan_height), (edit frame) => {
+    ground_view.draw(edit frame, app)
+  })
+
+  ui.label(legend, style: Style { dim: true })
+  ui.row(() => {
+    ui.styled_text(rack(app), wraps: false)
+    ui.spacer()
+    ui.label(progress(app))
+  })
+
+  ui.column(height: :fill, () => ui.text(words.message(app)))
+  ui.label(key_list, style: Style { dim: true })
+}
+
+// The poles, with brackets round those in hand. One that's already up is hollow.
+fn rack(app: App) -> List<Run> {
+  var runs: List<Run> = [Run { text: "Poles " }]
+  for height in heights_in(app.plan()) {
+    given = plan.count_of(app.plan().stock, height)
+    spare = app.game.spare(height)
+    poles = List.filled_by(given, i => if i < spare { "▲{height}" } else { "△{height}" }).join(" ")
+    runs.push(
+      if height == app.in_hand {
+        Run { text: "[{poles}]", style: Style { color: paints.ink, background: paints.gold } }
+      } else {
+        Run { text: " {poles} ", style: Style { bold: spare > 0, dim: spare == 0 } }
+      }
+    )
+  }
+
+  runs
+}
+
+fn progress(app: App) -> Text {
+  roofs = app.plan().measurements.filter(each => each.kind is :roof)
+  trapeze = app.plan().measurements.filter(each => each.kind is :trapeze)
+  met = roofs.count(each => each.fit(app.game.poles) is :met)
+  has_room = trapeze.all(each => each.fit(app.game.poles) is :met)
+  "Roof {met} of {roofs.size}   Trapeze {if has_room { "has room" } else { "needs room" }}"
+}
+
+fn handle_keys(edit app: App) {
+  if ui.is_pressed(:left) { app.move_cursor(-1, 0) }
+  if ui.is_pressed(:right) { app.move_cursor(1, 0) }
+  if ui.is_pressed(:up) { app.move_cursor(0, -1) }
+  if ui.is_pressed(:down) { app.move_cursor(0, 1) }
+  if ui.is_pressed(:tab) { app.pick_next(1) }
+  if ui.is_pressed(:tab, mods: :shift) { app.pick_next(-1) }
+  if ui.is_pressed(:char(' ')) or ui.is_pressed(:enter) { app.place_or_take_down() }
+  if ui.is_pressed(:backspace) or ui.is_pressed(:delete) { app.take_down() }
+  for height in 1..=9 {
+    if ui.is_pressed(:char(Char(u8('0' + height)))) { app.place(height) }
+  }
 }

@@ -1,0 +1,67 @@
+// The state of the interface, and what the player can do to it.
+import ./canvas { Height, Pole, Square }
+import ./deduce { heights_in }
+import ./game { Game, Refusal }
+import ./plan { Plan }
+import ./puzzle { Puzzle }
+
+// What the foreman says, under the plan.
+pub type Message = welcome | refused(Refusal, Height)
+
+pub data App {
+  game: Game,
+  cursor: Square = Square { column: 0, row: 0 },
+  // The height of the pole that Space places.
+  in_hand: Height,
+  message: Message = :welcome,
+}
+
+pub fn App.new(take puzzle: Puzzle) -> App {
+  tallest = puzzle.plan.stock.max() else panic("every tent has poles")
+  App { game: Game.new(puzzle), in_hand: tallest }
+}
+
+pub fn App.plan(self) -> read Plan { @game.puzzle.plan }
+
+// The cursor stops at the edges of the ground.
+pub fn App.move_cursor(edit self, east: Int, south: Int) {
+  @cursor = Square {
+    column: (@cursor.column + east).clamp(0, @plan().columns - 1),
+    row: (@cursor.row + south).clamp(0, @plan().rows - 1),
+  }
+
+  @forget_refusal()
+}
+
+// Steps along the rack of poles, and round again.
+pub fn App.pick_next(edit self, step: Int) {
+  heights = heights_in(@plan())
+  now = heights.find(@in_hand) else panic("the pole in hand is one of the plan's")
+  @in_hand = heights[(now + step).floor_mod(heights.size)]
+  @forget_refusal()
+}
+
+pub fn App.place(edit self, height: Height) {
+  @game.place(Pole { square: @cursor, height }) catch refusal {
+    @message = :refused(refusal, height)
+    return
+  }
+
+  @in_hand = height
+  @forget_refusal()
+}
+
+// The pole that comes down is then in hand.
+pub fn App.take_down(edit self) {
+  if @game.pole_on(@cursor) is some(pole) { @in_hand = pole.height }
+  @game.take_down(@cursor)
+  @forget_refusal()
+}
+
+pub fn App.place_or_take_down(edit self) {
+  if @game.pole_on(@cursor) is none { @place(@in_hand) } else { @take_down() }
+}
+
+fn App.forget_refusal(edit self) {
+  if @message is :refused(_, _) { @message = :welcome }
+}

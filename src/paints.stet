@@ -1,0 +1,14 @@
+// The game's colors. None of them is the only sign of anything, so it can be played without them.
+import extra/tui { Color }
+
+pub const gold = Color.numbered(220)
+pub const cream = Color.numbered(230)
+pub const green = Color.numbered(114)
+pub const alarm = Color.numbered(203)
+pub const ink = Color.numbered(16)
+pub const faint = Color.numbered(250)
+pub const cursor = Color.numbered(25)
+pub const sawdust = Color.numbered(94)
+pub const light_sawdust = Color.numbered(137)
+pub const light_ground = Color.numbered(236)
+pub const dark_ground = Color.numbered(234)
