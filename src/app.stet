@@ -1,12 +1,12 @@
 // The state of the interface, and what the player can do to it.
 import ./canvas { Height, Pole, Square }
-import ./deduce { heights_in }
+import ./deduce { Hint, heights_in }
 import ./game { Game, Refusal }
 import ./plan { Plan }
 import ./puzzle { Puzzle }
 
 // What the foreman says, under the plan.
-pub type Message = welcome | refused(Refusal, Height)
+pub type Message = welcome | refused(Refusal, Height) | hint(Hint) | out_of_hints
 
 pub data App {
   game: Game,
@@ -48,7 +48,7 @@ pub fn App.place(edit self, height: Height) {
   }
 
   @in_hand = height
-  @forget_refusal()
+  @message = :welcome
 }
 
 // The pole that comes down is then in hand.
@@ -60,6 +60,17 @@ pub fn App.take_down(edit self) {
 
 pub fn App.place_or_take_down(edit self) {
   if @game.pole_on(@cursor) is none { @place(@in_hand) } else { @take_down() }
+}
+
+// The plan shows what's ruled out for the pole in hand, so this picks up the pole that it's about.
+pub fn App.ask_for_hint(edit self) {
+  hint = @game.take_hint() else {
+    @message = :out_of_hints
+    return
+  }
+
+  @in_hand = hint.height
+  @message = :hint(hint)
 }
 
 fn App.forget_refusal(edit self) {

@@ -1,9 +1,15 @@
 // One puzzle, and the player's work on it. This module knows nothing about the screen.
 import ./canvas { Height, Pole, Square }
+import ./deduce { Hint }
 import ./plan { count_of, is_pitched_on, solves }
 import ./puzzle { Puzzle }
 
-pub type Game { pub readonly puzzle: Puzzle, pub readonly poles: List<Pole> = [] }
+pub type Game {
+  pub readonly puzzle: Puzzle,
+  pub readonly poles: List<Pole> = [],
+  pub readonly hints_shown: Size = 0,
+}
+  claim @hints_shown <= @puzzle.hints.size
   // No pole is in the ring or off the ground, and no two are on one square.
   claim is_pitched_on(@puzzle.plan, @poles)
   // Only the given poles are used.
@@ -75,4 +81,31 @@ pub fn Game.is_won(self) -> Bool {
   claim result == solves(@puzzle.plan, @poles)
 
   @puzzle.plan.is_solved_by(@poles)
+}
+
+// Returns none once every hint has been shown.
+pub fn Game.take_hint(edit self) -> Hint? {
+  claim @puzzle == old @puzzle and @poles == old @poles
+  claim result == @puzzle.hints.get(old @hints_shown)
+
+  hint = try @puzzle.hints.get(@hints_shown)
+  @hints_shown += 1
+  hint
+}
+
+// The position of the hint that has ruled this pole out, if one has been shown.
+pub fn Game.hint_against(self, pole: Pole) -> Size? {
+  // Following the hints never leads the player away from a solution.
+  claim every poles: List<Pole> {
+    if solves(@puzzle.plan, poles) and poles.has(pole) { result is none }
+  }
+
+  @puzzle.hints[..@hints_shown].find_where(hint => hint.rules_out(pole))
+}
+
+// The squares that the hints so far have left for a pole of this height.
+pub fn Game.squares_left(self, height: Height) -> List<Square> {
+  @puzzle.plan.squares().filter(square => {
+    @puzzle.plan.allows_pole_on(square) and @hint_against(Pole { square, height }) is none
+  })
 }

@@ -30,3 +30,11 @@ test "a pole takes the place of the one on its square" {
   expect game.poles == poles_at("4a1") and game.spare(2) == 2 and game.spare(4) == 0
   expect after_placing("2a1 2b1 2a1").poles == poles_at("2b1 2a1")
 }
+
+test "the hints are the same wherever the player has put poles, and they end at the answer" {
+  var game = after_placing(each("", "4a4 2f1", "4d1 2b3")), hints = List<Hint>()
+  expect game.squares_left(4).size == 22
+  while game.take_hint() is some(hint) { hints.push(hint) }
+  expect hints == deduce.deduce(game.puzzle.plan, 2).hints
+  expect game.squares_left(4) == [at("d1")] and game.squares_left(2) == [at("b3"), at("f3")]
+}

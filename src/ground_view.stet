@@ -2,7 +2,7 @@
 // what's printed on the plan.
 import extra/tui { Color, Frame, Style }
 import ./app { App }
-import ./canvas { Square, column_name, roof_height }
+import ./canvas { Pole, Square, column_name, roof_height }
 import ./paints
 import ./plan { Fit, Measurement }
 
@@ -44,10 +44,15 @@ fn draw_square(edit frame: Frame, app: App, square: Square) {
 
   (work, work_style) = work_on(app, square)
   frame.put(left + 1, top, work, Style { ..work_style, background })
+  if cross_on(app, square) is some((cross, color)) {
+    frame.put(left + 1, top, cross, Style { color, background, bold: true })
+  }
+
   if app.plan().measurements.first_where(each => each.square == square) is some(measurement) {
     (sign, color) = mark(measurement.fit(app.game.poles))
-    label = Style { color: paints.ink, background: color, bold: true }
-    frame.put(left + 1, top + 1, "{printed(measurement)}{sign}", label)
+    paper = if is_cited(app, measurement) { paints.chalk } else { color }
+    label = Style { color: paints.ink, background: paper, bold: true }
+    frame.put(left + 1, top + 1, "{measurement.label()}{sign}", label)
   }
 
   if square == app.cursor {
@@ -65,16 +70,28 @@ fn background_of(app: App, square: Square) -> Color {
 // A pole, or else the height that the roof has now.
 fn work_on(app: App, square: Square) -> (Text, Style) {
   if app.game.pole_on(square) is some(pole) {
-    return ("▲{pole.height}", Style { color: paints.gold, bold: true })
+    color = if app.game.hint_against(pole) is none { paints.gold } else { paints.alarm }
+    return ("▲{pole.height}", Style { color, bold: true })
   }
 
   roof = roof_height(app.game.poles, square)
-  (if roof == 0 { " ·" } else { " {roof}" }, Style { color: paints.faint })
+  bare = if cross_on(app, square) is none { " ·" } else { "  " }
+  (if roof == 0 { bare } else { " {roof}" }, Style { color: paints.faint })
 }
 
-fn printed(measurement: Measurement) -> Text {
-  match measurement.kind {
-    :roof => "={measurement.height}"
-    :trapeze => "≥{measurement.height}"
+// The mark on a bare square that's ruled out for the pole in hand.
+fn cross_on(app: App, square: Square) -> (Str, Color)? {
+  pole = Pole { square, height: app.in_hand }
+  if app.game.pole_on(square) is not none or app.game.hint_against(pole) is none { return none }
+  if app.game.is_won() { return none }
+  if app.message is :hint(hint) and hint.rules_out(pole) { return ("✗", paints.chalk) }
+  ("×", paints.old_chalk)
+}
+
+// Whether the hint that's showing rests on this measurement.
+fn is_cited(app: App, measurement: Measurement) -> Bool {
+  :hint(hint) = app.message else return false
+  match hint.reason {
+    :too_tall(cited) | :needed(cited, _) => cited.has(measurement)
   }
 }

@@ -5,6 +5,8 @@ pub const gold = Color.numbered(220)
 pub const cream = Color.numbered(230)
 pub const green = Color.numbered(114)
 pub const alarm = Color.numbered(203)
+pub const chalk = Color.numbered(87)
+pub const old_chalk = Color.numbered(73)
 pub const ink = Color.numbered(16)
 pub const faint = Color.numbered(250)
 pub const cursor = Color.numbered(25)

@@ -17,6 +17,14 @@ pub data Plan {
   measurements: List<Measurement>,
 }
 
+// How the plan prints it.
+pub fn Measurement.label(self) -> Text {
+  match @kind {
+    :roof => "={@height}"
+    :trapeze => "≥{@height}"
+  }
+}
+
 // How the roof over a square compares with what the plan asks for there.
 pub type Fit = too_low | met | too_high
 

@@ -15,8 +15,8 @@ const min_rows = 24
 const plan_width = ground_view.margin + 9 * ground_view.square_width
 const plan_height = 1 + 7 * ground_view.square_height
 
-const legend = "▲ pole   =4 roof exactly 4   ≥4 trapeze, roof 4 or more   ░ ring"
-const key_list = "arrows move  1-9 place  Space put/lift  Tab pick  q quit"
+const legend = "▲ pole   =4 roof exactly 4   ≥4 trapeze, roof 4 or more   ░ ring   × ruled out"
+const key_list = "arrows move  1-9 place  Space put/lift  Tab pick  h hint  q quit"
 
 // This runs again after every key or timer, so the state changes only inside handlers.
 pub fn show(edit app: App) {
@@ -45,6 +45,7 @@ fn play_screen(app: App) {
     ui.label(progress(app))
   })
 
+  ui.label(words.about_cursor(app), style: Style { color: :cyan })
   ui.column(height: :fill, () => ui.text(words.message(app)))
   ui.label(key_list, style: Style { dim: true })
 }
@@ -85,6 +86,7 @@ fn handle_keys(edit app: App) {
   if ui.is_pressed(:tab, mods: :shift) { app.pick_next(-1) }
   if ui.is_pressed(:char(' ')) or ui.is_pressed(:enter) { app.place_or_take_down() }
   if ui.is_pressed(:backspace) or ui.is_pressed(:delete) { app.take_down() }
+  if ui.is_pressed(:char('h')) { app.ask_for_hint() }
   for height in 1..=9 {
     if ui.is_pressed(:char(Char(u8('0' + height)))) { app.place(height) }
   }

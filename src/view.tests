@@ -1,5 +1,6 @@
 // A Session runs the view with no terminal.
 import extra/tui { Frame }
+import ./generate { Tent, generate }
 import ./sketches { at, poles_at, sample_puzzle }
 
 fn render(edit session: ui.Session, edit app: App) -> Frame {
@@ -84,4 +85,66 @@ test "a window of any size can be drawn, and a small one says so" (columns: u8, 
   var app = App.new(sample_puzzle()), session = ui.Session.new((Int(columns), Int(rows)))
   screen = render(edit session, edit app).text()
   expect screen.contains("POLES") == (columns >= 80 and rows >= 24)
+}
+
+test "a hint crosses squares out, and says why" {
+  expect ground_after("hh")[1..] == [
+    "1 [✗ ]  ·   ·   ·   ·   ·",
+    "   =1      =3      =3",
+    "2   ·   · ░ ·░░ ·░  ·   ·",
+    "          ░░░░░≥3",
+    "3  ✗    ·   ·   ·  ✗    ·",
+    "   =1",
+    "4  ✗   ✗    ·  ✗   ✗   ✗",
+    "   =0✓ =1          =0✓ =1",
+  ]
+  expect prose_after("hh").contains(
+    "Hint 2: ▲2 would lift the roof too high unless it stands at least 1 step from a1, 1 from a3, "
+      + "2 from a4, 1 from b4, 2 from e4 and 1 from f4. That rules out 8 squares (✗) for ▲2, and "
+      + "leaves 14."
+  )
+}
+
+test "a hint explains that poles are needed elsewhere" {
+  expect prose_after("hhh").contains(
+    "Only ▲4 can still hold up c1 (=3), so it has to stand exactly 1 step from there. "
+      + "That rules out 1 square (✗) for ▲4, and leaves only d1."
+  )
+  expect prose_after("hhhh").contains(
+    "No one pole can still hold up both a3 (=1) and f4 (=1), and only ▲2 and ▲2 can reach them."
+  )
+}
+
+test "the cursor's square says which hint ruled it out, for the pole in hand or on it" {
+  expect not prose_after("").contains("(hint")
+  expect prose_after("h>")
+    .contains("▲4 on b1 lifts the roof at a1 to 3, but the plan says 1 (hint 1).")
+  expect prose_after("hhh>>>>>").contains("▲4 on f1 is too far away to hold up c1 (hint 3).")
+  expect prose_after("4hh").contains("▲4 on a1 lifts")
+  expect not prose_after("hhh>>>").contains("× ▲4")
+}
+
+test "the hints run out" {
+  expect prose_after("hhhhhh").contains("nothing more to rule out")
+}
+
+test "every hint fits on the screen, and following them wins" {
+  set_time_limit(120s)
+  var app = App.new(generate(each(Tent.all), each(1, 2))), session = ui.Session.new((80, 24))
+  for _ in 0..app.game.puzzle.hints.size {
+    press(edit session, "h")
+    screen = render(edit session, edit app).text()
+    expect screen.words().list().join(" ").contains(words.message(app))
+  }
+
+  for height in heights_in(app.plan()) {
+    for square in app.game.squares_left(height) {
+      press(
+        edit session,
+        "<<<<<<<<^^^^^^{">".repeat(square.column)}{"v".repeat(square.row)}{height}",
+      )
+    }
+  }
+
+  expect render(edit session, edit app).text().contains("The tent is up!")
 }

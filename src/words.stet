@@ -1,7 +1,12 @@
 // What the foreman says.
 import ./app { App }
-import ./canvas { Height }
-import ./game { Refusal }
+import ./canvas { Height, Pole }
+import ./deduce { Hint, overshoots }
+import ./game { Game, Refusal }
+import ./plan { Measurement }
+
+// A hint names the squares that are left if there are no more than this.
+const max_listed = 6
 
 pub fn message(app: App) -> Text {
   if app.game.is_won() {
@@ -10,6 +15,11 @@ pub fn message(app: App) -> Text {
 
   match app.message {
     :refused(refusal, height) => refused(refusal, height)
+    :hint(hint) => "Hint {app.game.hints_shown}: {because(hint)} {outcome(hint, app.game)}"
+    :out_of_hints => {
+      "There's nothing more to rule out. Pick each pole with Tab, and put it on a square outside "
+        + "the ring that has no ×."
+    }
     :welcome if app.game.poles.size == app.plan().stock.size => {
       "Every pole is up, but the roof doesn't match the plan yet. Look for a measurement with no ✓."
     }
@@ -26,4 +36,64 @@ fn refused(refusal: Refusal, height: Height) -> Text {
     :not_allowed_there => "The ring has to stay clear."
     :all_in_use => "Every ▲{height} is already up. Take one down first, with Space."
   }
+}
+
+fn because(hint: Hint) -> Text {
+  match hint.reason {
+    :too_tall(exceeded) => {
+      limits = List.filled_by(exceeded.size, i => {
+        away = hint.height - exceeded[i].height
+        "{if i == 0 { steps(away) } else { "{away}" }} from {exceeded[i].square.name()}"
+      })
+
+      "▲{hint.height} would lift the roof too high unless it stands at least "
+        + "{listed(limits, "and")}."
+    }
+    :needed([need], _) => {
+      away = steps(hint.height - need.height)
+      place = if need.kind is :roof { "exactly {away} from" } else { "within {away} of" }
+      "Only ▲{hint.height} can still hold up {cited(need)}, so it has to stand {place} there."
+    }
+    :needed(needs, poles) => {
+      two = if needs.size == 2 { "both" } else { "two of" }
+      "No one pole can still hold up {two} {listed(needs.map(need => cited(need)), "and")}, and "
+        + "only {listed(poles.map(height => "▲{height}"), "and")} can reach them. So each of those "
+        + "poles has to hold one up."
+    }
+  }
+}
+
+fn outcome(hint: Hint, game: Game) -> Text {
+  left = game.squares_left(hint.height).map(square => square.name())
+  rest = if left.size > max_listed { "{left.size}" } else { "only {listed(left, "and")}" }
+  ruled_out = hint.squares.size.with_noun("square", "squares")
+  "That rules out {ruled_out} (✗) for ▲{hint.height}, and leaves {rest}."
+}
+
+// Says why the hints have ruled out the cursor's square, for the pole that's on it or in hand.
+pub fn about_cursor(app: App) -> Text {
+  pole = app.game.pole_on(app.cursor) else Pole { square: app.cursor, height: app.in_hand }
+  position = app.game.hint_against(pole) else return ""
+  trouble = match app.game.puzzle.hints[position].reason {
+    :too_tall(exceeded) => {
+      low = exceeded.first_where(each => overshoots(pole, each)) else panic("the hint cites one")
+      lift = pole.lift(low.square)
+      "lifts the roof at {low.square.name()} to {lift}, but the plan says {low.height}"
+    }
+    :needed(needs, _) => {
+      "is too far away to hold up {listed(needs.map(need => need.square.name()), "or")}"
+    }
+  }
+
+  "× ▲{pole.height} on {pole.square.name()} {trouble} (hint {position + 1})."
+}
+
+fn steps(count: Int) -> Text { count.with_noun("step", "steps") }
+
+fn cited(need: Measurement) -> Text { "{need.square.name()} ({need.label()})" }
+
+// Joins items as in "a, b and c".
+fn listed(items: [Text], conjunction: Str) -> Text {
+  if items.size < 2 { return items.join("") }
+  "{items[..items.size - 1].join(", ")} {conjunction} {items[items.size - 1]}"
 }
