@@ -4,6 +4,7 @@ import ./deduce { Hint, heights_in }
 import ./game { Game, Refusal }
 import ./plan { Plan }
 import ./puzzle { Puzzle }
+import ./skyline
 
 // What the foreman says, under the plan.
 pub type Message = welcome | refused(Refusal, Height) | hint(Hint) | out_of_hints
@@ -14,11 +15,14 @@ pub data App {
   // The height of the pole that Space places.
   in_hand: Height,
   message: Message = :welcome,
+  // What the side view shows now, which lags behind the poles.
+  outline: List<Int>,
 }
 
 pub fn App.new(take puzzle: Puzzle) -> App {
   tallest = puzzle.plan.stock.max() else panic("every tent has poles")
-  App { game: Game.new(puzzle), in_hand: tallest }
+  outline = skyline.outline(puzzle.plan, [])
+  App { game: Game.new(puzzle), in_hand: tallest, outline }
 }
 
 pub fn App.plan(self) -> read Plan { @game.puzzle.plan }
@@ -71,6 +75,12 @@ pub fn App.ask_for_hint(edit self) {
 
   @in_hand = hint.height
   @message = :hint(hint)
+}
+
+pub fn App.is_canvas_moving(self) -> Bool { @outline != skyline.outline(@plan(), @game.poles) }
+
+pub fn App.move_canvas(edit self) {
+  skyline.winch(edit @outline, skyline.outline(@plan(), @game.poles))
 }
 
 fn App.forget_refusal(edit self) {

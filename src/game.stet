@@ -76,6 +76,10 @@ pub fn Game.take_down(edit self, square: Square) {
   @poles.retain(pole => pole.square != square)
 }
 
+pub fn Game.has_room_for_trapeze(self) -> Bool {
+  @puzzle.plan.measurements.all(each => each.kind is :roof or each.fit(@poles) is :met)
+}
+
 // This goes by the rules, and not by comparing with the answer.
 pub fn Game.is_won(self) -> Bool {
   claim result == solves(@puzzle.plan, @poles)

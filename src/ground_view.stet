@@ -31,7 +31,7 @@ pub fn draw(edit frame: Frame, app: App) {
   for square in app.plan().squares() { draw_square(edit frame, app, square) }
 }
 
-fn edge_style(has_cursor: Bool) -> Style { Style { bold: has_cursor, dim: not has_cursor } }
+pub fn edge_style(has_cursor: Bool) -> Style { Style { bold: has_cursor, dim: not has_cursor } }
 
 fn draw_square(edit frame: Frame, app: App, square: Square) {
   left = margin + square.column * square_width

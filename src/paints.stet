@@ -14,3 +14,6 @@ pub const sawdust = Color.numbered(94)
 pub const light_sawdust = Color.numbered(137)
 pub const light_ground = Color.numbered(236)
 pub const dark_ground = Color.numbered(234)
+pub const scarlet = Color.numbered(160)
+pub const pennant = Color.numbered(39)
+pub const grass = Color.numbered(28)

@@ -6,10 +6,12 @@ import ./deduce { heights_in }
 import ./ground_view
 import ./paints
 import ./plan
+import ./side_view
 import ./words
 
 const min_columns = 80
 const min_rows = 24
+const winch_period = 25ms
 
 // There's room for the largest tent, so that nothing moves from one plan to the next.
 const plan_width = ground_view.margin + 9 * ground_view.square_width
@@ -29,13 +31,15 @@ pub fn show(edit app: App) {
     }
   })
 
+  if app.is_canvas_moving() and ui.every("winch", winch_period) { app.move_canvas() }
   if ui.is_pressed(:char('q')) { ui.quit() }
 }
 
 fn play_screen(app: App) {
   ui.label("POLES FOR THE BIG TOP", style: Style { bold: true })
-  ui.canvas(width: :fixed(plan_width), height: :fixed(plan_height), (edit frame) => {
-    ground_view.draw(edit frame, app)
+  ui.row(height: :fixed(plan_height), gap: 2, () => {
+    ui.canvas(width: :fixed(plan_width), (edit frame) => ground_view.draw(edit frame, app))
+    ui.canvas((edit frame) => side_view.draw(edit frame, app))
   })
 
   ui.label(legend, style: Style { dim: true })
@@ -71,9 +75,8 @@ fn rack(app: App) -> List<Run> {
 
 fn progress(app: App) -> Text {
   roofs = app.plan().measurements.filter(each => each.kind is :roof)
-  trapeze = app.plan().measurements.filter(each => each.kind is :trapeze)
   met = roofs.count(each => each.fit(app.game.poles) is :met)
-  has_room = trapeze.all(each => each.fit(app.game.poles) is :met)
+  has_room = app.game.has_room_for_trapeze()
   "Roof {met} of {roofs.size}   Trapeze {if has_room { "has room" } else { "needs room" }}"
 }
 

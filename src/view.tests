@@ -148,3 +148,44 @@ test "every hint fits on the screen, and following them wins" {
 
   expect render(edit session, edit app).text().contains("The tent is up!")
 }
+
+// Lets the canvas move for this long, and returns the side view.
+fn side_after(edit session: ui.Session, edit app: App, time: Duration) -> Text {
+  var frame = render(edit session, edit app)
+  for _ in 0..time.ms() / winch_period.ms() {
+    session.advance(winch_period)
+    frame = render(edit session, edit app)
+  }
+
+  frame.text()
+    .lines()[1..=plan_height]
+    .map(line => {
+      chars = line.char_list()
+      chars[min(plan_width, chars.size)..].map(char => "{char}").join("")
+    })
+    .join("\n")
+}
+
+test "the side view rises when a pole goes up, and sinks when it comes down" {
+  var app = App.new(sample_puzzle()), session = ui.Session.new((80, 24))
+  flat = side_after(edit session, edit app, 0s)
+  expect flat.count("█") == 0
+
+  press(edit session, "4")
+  rising = side_after(edit session, edit app, 100ms)
+  risen = side_after(edit session, edit app, 1s)
+  expect 0 < rising.count("█") < risen.count("█") and risen.contains("▶")
+  expect session.next_timeout() is none
+
+  press(edit session, " ")
+  expect side_after(edit session, edit app, 1s) == flat
+}
+
+test "the trapeze is hung once it has room, and the artist comes out when the tent is up" {
+  var app = App.new(sample_puzzle()), session = ui.Session.new((80, 24))
+  expect side_after(edit session, edit app, 0s).contains("╌╌╌╌")
+  press(edit session, ">>>4")
+  expect side_after(edit session, edit app, 1s).contains("╰─╯")
+  press(edit session, "vv<<2>>>>2")
+  expect side_after(edit session, edit app, 1s).contains("│o│")
+}
