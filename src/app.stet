@@ -68,6 +68,7 @@ pub fn App.place_or_take_down(edit self) {
 
 // The plan shows what's ruled out for the pole in hand, so this picks up the pole that it's about.
 pub fn App.ask_for_hint(edit self) {
+  if @game.is_won() { return }
   hint = @game.take_hint() else {
     @message = :out_of_hints
     return
@@ -75,6 +76,11 @@ pub fn App.ask_for_hint(edit self) {
 
   @in_hand = hint.height
   @message = :hint(hint)
+}
+
+// Crosses hide the roof's heights, so they're put away once there's no pole in hand to place.
+pub fn App.shows_crosses(self) -> Bool {
+  @game.spare(@in_hand) > 0 or @message is :hint(_) | :out_of_hints
 }
 
 pub fn App.is_canvas_moving(self) -> Bool { @outline != skyline.outline(@plan(), @game.poles) }

@@ -44,10 +44,6 @@ fn draw_square(edit frame: Frame, app: App, square: Square) {
 
   (work, work_style) = work_on(app, square)
   frame.put(left + 1, top, work, Style { ..work_style, background })
-  if cross_on(app, square) is some((cross, color)) {
-    frame.put(left + 1, top, cross, Style { color, background, bold: true })
-  }
-
   if app.plan().measurements.first_where(each => each.square == square) is some(measurement) {
     (sign, color) = mark(measurement.fit(app.game.poles))
     paper = if is_cited(app, measurement) { paints.chalk } else { color }
@@ -67,23 +63,24 @@ fn background_of(app: App, square: Square) -> Color {
   if (square.column + square.row) % 2 == 0 { paints.light_ground } else { paints.dark_ground }
 }
 
-// A pole, or else the height that the roof has now.
+// A pole, a cross, or else the height that the roof has now.
 fn work_on(app: App, square: Square) -> (Text, Style) {
   if app.game.pole_on(square) is some(pole) {
     color = if app.game.hint_against(pole) is none { paints.gold } else { paints.alarm }
     return ("▲{pole.height}", Style { color, bold: true })
   }
 
+  if cross_on(app, square) is some((cross, color)) { return (" {cross}", Style { color }) }
+
   roof = roof_height(app.game.poles, square)
-  bare = if cross_on(app, square) is none { " ·" } else { "  " }
-  (if roof == 0 { bare } else { " {roof}" }, Style { color: paints.faint })
+  color = if app.plan().ring.has(square) { paints.cream } else { paints.faint }
+  (if roof == 0 { " ·" } else { " {roof}" }, Style { color })
 }
 
-// The mark on a bare square that's ruled out for the pole in hand.
+// The mark on a square that's ruled out for the pole in hand.
 fn cross_on(app: App, square: Square) -> (Str, Color)? {
   pole = Pole { square, height: app.in_hand }
-  if app.game.pole_on(square) is not none or app.game.hint_against(pole) is none { return none }
-  if app.game.is_won() { return none }
+  if not app.shows_crosses() or app.game.hint_against(pole) is none { return none }
   if app.message is :hint(hint) and hint.rules_out(pole) { return ("✗", paints.chalk) }
   ("×", paints.old_chalk)
 }

@@ -89,13 +89,13 @@ test "a window of any size can be drawn, and a small one says so" (columns: u8, 
 
 test "a hint crosses squares out, and says why" {
   expect ground_after("hh")[1..] == [
-    "1 [✗ ]  ·   ·   ·   ·   ·",
+    "1 [ ✗]  ·   ·   ·   ·   ·",
     "   =1      =3      =3",
     "2   ·   · ░ ·░░ ·░  ·   ·",
     "          ░░░░░≥3",
-    "3  ✗    ·   ·   ·  ✗    ·",
+    "3   ✗   ·   ·   ·   ✗   ·",
     "   =1",
-    "4  ✗   ✗    ·  ✗   ✗   ✗",
+    "4   ✗   ✗   ·   ✗   ✗   ✗",
     "   =0✓ =1          =0✓ =1",
   ]
   expect prose_after("hh").contains(
@@ -123,6 +123,14 @@ test "the cursor's square says which hint ruled it out, for the pole in hand or 
   expect prose_after("4hh").contains("▲4 on a1 lifts")
   expect not prose_after("hhh>>>").contains("× ▲4")
 }
+
+test "the crosses give way to the roof's heights once their pole is up" {
+  expect ground_after("h>>>")[1] == "1   ✗   ✗   ✗ [ ·]  ✗   ·"
+  expect ground_after("h>>>4")[1] == "1   1   2   3 [▲4]  3   2"
+  expect ground_after("h>>>4 ")[1] == "1   ×   ×   × [ ·]  ×   ·"
+}
+
+test "a finished tent takes no hints" { expect app_after(winning_keys + "h").game.hints_shown == 0 }
 
 test "the hints run out" {
   expect prose_after("hhhhhh").contains("nothing more to rule out")
