@@ -15,6 +15,8 @@ pub data App {
   // The height of the pole that Space places.
   in_hand: Height,
   message: Message = :welcome,
+  // The player's own notes of where a pole can't go. They may be wrong, and nothing relies on them.
+  pencil_marks: List<Pole> = [],
   // What the side view shows now, which lags behind the poles.
   outline: List<Int>,
 }
@@ -64,6 +66,17 @@ pub fn App.take_down(edit self) {
 
 pub fn App.place_or_take_down(edit self) {
   if @game.pole_on(@cursor) is none { @place(@in_hand) } else { @take_down() }
+}
+
+pub fn App.toggle_pencil_mark(edit self) {
+  mark = Pole { square: @cursor, height: @in_hand }
+  if @pencil_marks.find(mark) is some(at) {
+    @pencil_marks.remove(at)
+  } else {
+    @pencil_marks.push(mark)
+  }
+
+  @forget_refusal()
 }
 
 // The plan shows what's ruled out for the pole in hand, so this picks up the pole that it's about.

@@ -80,9 +80,13 @@ fn work_on(app: App, square: Square) -> (Text, Style) {
 // The mark on a square that's ruled out for the pole in hand.
 fn cross_on(app: App, square: Square) -> (Str, Color)? {
   pole = Pole { square, height: app.in_hand }
-  if not app.shows_crosses() or app.game.hint_against(pole) is none { return none }
   if app.message is :hint(hint) and hint.rules_out(pole) { return ("✗", paints.chalk) }
-  ("×", paints.old_chalk)
+  if app.shows_crosses() and app.game.hint_against(pole) is not none {
+    return ("×", paints.old_chalk)
+  }
+
+  if app.pencil_marks.has(pole) and not app.game.is_won() { return ("x", paints.gold) }
+  none
 }
 
 // Whether the hint that's showing rests on this measurement.

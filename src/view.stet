@@ -18,7 +18,7 @@ const plan_width = ground_view.margin + 9 * ground_view.square_width
 const plan_height = 1 + 7 * ground_view.square_height
 
 const legend = "▲ pole   =4 roof exactly 4   ≥4 trapeze, roof 4 or more   ░ ring   × ruled out"
-const key_list = "arrows move  1-9 place  Space put/lift  Tab pick  h hint  q quit"
+const key_list = "arrows move  1-9 place  Space put/lift  Tab pick  x mark  h hint  q quit"
 
 // This runs again after every key or timer, so the state changes only inside handlers.
 pub fn show(edit app: App) {
@@ -89,6 +89,7 @@ fn handle_keys(edit app: App) {
   if ui.is_pressed(:tab, mods: :shift) { app.pick_next(-1) }
   if ui.is_pressed(:char(' ')) or ui.is_pressed(:enter) { app.place_or_take_down() }
   if ui.is_pressed(:backspace) or ui.is_pressed(:delete) { app.take_down() }
+  if ui.is_pressed(:char('x')) { app.toggle_pencil_mark() }
   if ui.is_pressed(:char('h')) { app.ask_for_hint() }
   for height in 1..=9 {
     if ui.is_pressed(:char(Char(u8('0' + height)))) { app.place(height) }

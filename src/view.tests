@@ -197,3 +197,14 @@ test "the trapeze is hung once it has room, and the artist comes out when the te
   press(edit session, "vv<<2>>>>2")
   expect side_after(edit session, edit app, 1s).contains("│o│")
 }
+
+test "x marks a square for the pole in hand, and rubs the mark out again" {
+  expect ground_after("x>x>")[1] == "1   x   x [ ·]  ·   ·   ·"
+  expect ground_after("x>xx>")[1] == "1   x   · [ ·]  ·   ·   ·"
+  expect ground_after("x>x>\t")[1] == "1   ·   · [ ·]  ·   ·   ·"
+}
+
+test "a wrong pencil mark doesn't stop a win or change a hint" {
+  expect app_after(">>>x<<<" + winning_keys).game.is_won()
+  expect app_after(">>>xh").message == app_after("h").message
+}
