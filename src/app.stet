@@ -2,6 +2,7 @@
 import ./canvas { Height, Pole, Square }
 import ./deduce { Hint, heights_in }
 import ./game { Game, Refusal }
+import ./generate { Tent, generate }
 import ./plan { Plan }
 import ./puzzle { Puzzle }
 import ./skyline
@@ -9,23 +10,36 @@ import ./skyline
 // What the foreman says, under the plan.
 pub type Message = welcome | refused(Refusal, Height) | hint(Hint) | out_of_hints
 
+// A box over the game, which takes every key while it's open.
+pub type Dialog = new_plan | rules
+
 pub data App {
+  title: Text,
   game: Game,
   cursor: Square = Square { column: 0, row: 0 },
   // The height of the pole that Space places.
   in_hand: Height,
   message: Message = :welcome,
+  dialog: Dialog? = none,
   // The player's own notes of where a pole can't go. They may be wrong, and nothing relies on them.
   pencil_marks: List<Pole> = [],
   // What the side view shows now, which lags behind the poles.
   outline: List<Int>,
 }
 
-pub fn App.new(take puzzle: Puzzle) -> App {
+pub fn App.new(take puzzle: Puzzle, title: Str = "") -> App {
   tallest = puzzle.plan.stock.max() else panic("every tent has poles")
   outline = skyline.outline(puzzle.plan, [])
-  App { game: Game.new(puzzle), in_hand: tallest, outline }
+  App { title, game: Game.new(puzzle), in_hand: tallest, outline }
 }
+
+// The title has what it takes to be dealt the same plan again.
+pub fn App.deal(tent: Tent, number: Int) -> App {
+  App.new(generate(tent, number), "{tent.name} tent, plan {number}")
+}
+
+// Any number will do for a plan, but a short one is easy to pass on.
+pub fn random_plan_number() -> Int { 1 + Random.below(999_999) }
 
 pub fn App.plan(self) -> read Plan { @game.puzzle.plan }
 

@@ -1,4 +1,4 @@
-// bigtop
+// bigtop [--tent SIZE] [--plan NUMBER]
 //
 // Runs the puzzle on the terminal until the player quits.
 import cli
@@ -6,12 +6,17 @@ import io
 import screen_io { ScreenIo }
 import terminal
 import extra/term_ui as ui
-import ./app { App }
-import ./generate { generate }
+import ./app { App, random_plan_number }
+import ./generate { Tent }
 import ./view
 
 // Poles for the Big Top: place the tent poles so that the canvas meets every measurement.
-data Options is cli.Cli {}
+data Options {
+  tent: Tent = :small,  // the size of the first tent
+  plan: Int?,           // play the plan that has this number, and not a random one
+}
+
+Options is cli.Cli { tent as "--tent SIZE", plan as "--plan NUMBER" }
 
 // How long the program has to finish after a signal such as SIGTERM.
 const time_to_stop = 5s
@@ -32,8 +37,8 @@ fn run_on_screen(edit app: App) -> ui.Ending {
 }
 
 fn main() -> u8 {
-  _ = cli.read<Options>("bigtop") catch e { return cli.report(e) }
-  var app = App.new(generate(:small, Random.below(100_000)))
+  options = cli.read<Options>("bigtop") catch e { return cli.report(e) }
+  var app = App.deal(options.tent, options.plan else random_plan_number())
   ending = run_on_screen(edit app) catch e {
     return io.report(1, "bigtop: can't use the terminal: {e}")
   }

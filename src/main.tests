@@ -2,6 +2,7 @@
 import sockets { FakeSignals }
 import system { FakeEnv, FakeLog, FakeStdin, FakeStdout }
 import unix { FakeTerminal }
+import extra/tui
 
 with Env = FakeEnv.new(),
   Log = FakeLog.new(),
@@ -34,4 +35,24 @@ test "the terminal is put back after SIGTERM" {
 test "it says so if there's no terminal" {
   Terminal.attached = false
   expect main() == 1 and Log.lines.any(line => line.contains("can't use the terminal"))
+}
+
+// What the terminal showed just before the program left its alternate screen.
+fn last_screen() -> Text {
+  var pane = tui.Pane.new(80, 24, 0)
+  _ = pane.push(Stdout.out.cut_bytes("\x1b[?1049l").0)
+  pane.frame(0).text()
+}
+
+test "the options choose the first plan" {
+  run_as_written()
+  Env.arguments = ["--tent", "medium", "--plan", "42"]
+  Stdin.after(1s, "q")
+  expect main() == 0 and last_screen().contains("medium tent, plan 42")
+}
+
+test "a wrong option is refused" {
+  run_as_written()
+  Env.arguments = [each("--tent", "--plan"), "huge"]
+  expect main() == 2 and Stdout.out.is_empty()
 }

@@ -1,8 +1,9 @@
 // What the screen shows, and what each key does.
 import extra/term_ui as ui
 import extra/tui { Run, Style }
-import ./app { App }
+import ./app { App, random_plan_number }
 import ./deduce { heights_in }
+import ./generate { Tent }
 import ./ground_view
 import ./paints
 import ./plan
@@ -18,7 +19,7 @@ const plan_width = ground_view.margin + 9 * ground_view.square_width
 const plan_height = 1 + 7 * ground_view.square_height
 
 const legend = "▲ pole   =4 roof exactly 4   ≥4 trapeze, roof 4 or more   ░ ring   × ruled out"
-const key_list = "arrows move  1-9 place  Space put/lift  Tab pick  x mark  h hint  q quit"
+const key_list = "←↑↓→  1-9 place  Space put/lift  Tab pick  x mark  h hint  n new  ? help  q quit"
 
 // This runs again after every key or timer, so the state changes only inside handlers.
 pub fn show(edit app: App) {
@@ -28,6 +29,11 @@ pub fn show(edit app: App) {
     } else {
       ui.column(width: :fixed(min_columns), height: :fixed(min_rows), () => play_screen(app))
       handle_keys(edit app)
+      match app.dialog {
+        some(:new_plan) => new_plan_dialog(edit app)
+        some(:rules) => rules_dialog(edit app)
+        none => {}
+      }
     }
   })
 
@@ -36,7 +42,12 @@ pub fn show(edit app: App) {
 }
 
 fn play_screen(app: App) {
-  ui.label("POLES FOR THE BIG TOP", style: Style { bold: true })
+  ui.row(() => {
+    ui.label("POLES FOR THE BIG TOP", style: Style { bold: true })
+    ui.spacer()
+    ui.label(app.title)
+  })
+
   ui.row(height: :fixed(plan_height), gap: 2, () => {
     ui.canvas(width: :fixed(plan_width), (edit frame) => ground_view.draw(edit frame, app))
     ui.canvas((edit frame) => side_view.draw(edit frame, app))
@@ -91,7 +102,40 @@ fn handle_keys(edit app: App) {
   if ui.is_pressed(:backspace) or ui.is_pressed(:delete) { app.take_down() }
   if ui.is_pressed(:char('x')) { app.toggle_pencil_mark() }
   if ui.is_pressed(:char('h')) { app.ask_for_hint() }
+  if ui.is_pressed(:char('n')) { app.dialog = :new_plan }
+  if ui.is_pressed(:char('?')) { app.dialog = :rules }
   for height in 1..=9 {
     if ui.is_pressed(:char(Char(u8('0' + height)))) { app.place(height) }
   }
+}
+
+table key_for(tent: Tent) -> Char {
+  :small  => 's'
+  :medium => 'm'
+  :large  => 'l'
+}
+
+fn new_plan_dialog(edit app: App) {
+  ui.dialog("new", "Strike this tent, and take a new plan?", () => {
+    for tent in Tent.all {
+      ground = "{tent.columns} by {tent.rows}"
+      ui.label("  {key_for(tent)}   {tent.name.pad_end(8)}{tent.poles} poles on {ground}")
+      if ui.is_pressed(:char(key_for(tent))) { app = App.deal(tent, random_plan_number()) }
+    }
+
+    ui.label(" Esc  stay with this one")
+    if ui.is_pressed(:escape) or ui.is_pressed(:char('n')) { app.dialog = none }
+    if ui.is_pressed(:char('q')) { ui.quit() }
+  })
+}
+
+fn rules_dialog(edit app: App) {
+  ui.dialog("rules", "How to raise the tent", width: :fixed(76), () => {
+    ui.text(words.rules)
+    if ui.is_pressed(:escape) or ui.is_pressed(:enter) or ui.is_pressed(:char('?')) {
+      app.dialog = none
+    }
+
+    if ui.is_pressed(:char('q')) { ui.quit() }
+  })
 }

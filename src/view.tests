@@ -1,6 +1,5 @@
 // A Session runs the view with no terminal.
 import extra/tui { Frame }
-import ./generate { Tent, generate }
 import ./sketches { at, poles_at, sample_puzzle }
 
 fn render(edit session: ui.Session, edit app: App) -> Frame {
@@ -138,7 +137,7 @@ test "the hints run out" {
 
 test "every hint fits on the screen, and following them wins" {
   set_time_limit(120s)
-  var app = App.new(generate(each(Tent.all), each(1, 2))), session = ui.Session.new((80, 24))
+  var app = App.deal(each(Tent.all), each(1, 2)), session = ui.Session.new((80, 24))
   for _ in 0..app.game.puzzle.hints.size {
     press(edit session, "h")
     screen = render(edit session, edit app).text()
@@ -207,4 +206,31 @@ test "x marks a square for the pole in hand, and rubs the mark out again" {
 test "a wrong pencil mark doesn't stop a win or change a hint" {
   expect app_after(">>>x<<<" + winning_keys).game.is_won()
   expect app_after(">>>xh").message == app_after("h").message
+}
+
+test "n offers a new plan, which starts from nothing" {
+  expect prose_after("n").contains("m medium 4 poles on 7 by 7")
+  app = app_after("4>xhnm")
+  expect app.title.starts_with("medium tent, plan ") and app.plan().columns == 7
+  expect app.game.poles.is_empty() and app.pencil_marks.is_empty() and app.game.hints_shown == 0
+  expect app.dialog is none and app.cursor == at("a1")
+}
+
+test "the game is untouched while the offer is open, and Esc goes back to it" {
+  app = app_after("4>n2 h\x1b")
+  expect app.dialog is none and app.game.poles == poles_at("4a1") and app.game.hints_shown == 0
+}
+
+test "? shows all of the rules, until Esc" {
+  screen = screen_after("?")
+  expect words.rules.lines().all(line => screen.contains(line))
+  expect screen_after("?4\x1b") == screen_after("")
+}
+
+test "the list of keys fits" { expect screen_after("").contains(key_list) }
+
+test "no run of keys panics, or loses the cursor or the pole in hand" (choices: List<u8>) {
+  keys = "<>^v\t \r\x7f1234xh?".char_list()
+  app = app_after(choices.first_items(30).map(choice => "{keys[choice % keys.size]}").join(""))
+  expect app.plan().squares().has(app.cursor) and app.plan().stock.has(app.in_hand)
 }

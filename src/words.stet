@@ -8,9 +8,31 @@ import ./plan { Measurement }
 // A hint names the squares that are left if there are no more than this.
 const max_listed = 6
 
+pub const rules = """
+  Put up all of the poles, one to a square, and none in the ring (░).
+
+        1         Canvas drops 1 for each step along a row or a column,
+     1  2  1      so a diagonal neighbour is 2 steps away. Where several
+  1  2 ▲3  2  1   poles reach a square, the highest support wins. Where
+     1  2  1      none does, the canvas lies on the ground, at 0.
+        1
+                  =4  The roof has to be exactly 4 here.
+                  ≥4  The trapeze needs a roof of 4 or more here.
+                  ✓ means that it's met, and ! that the roof is too high.
+
+  Each plan has one solution, and you never have to guess.
+
+  Arrows  move the cursor          1-9    place the pole of that height
+  Tab     pick another pole        Space  put that pole up, or lift one
+  x       mark a square as wrong   h      rule out squares, and say why
+
+  Crosses are for the picked pole. Move onto a hint's cross to see why.
+  Press Esc to go back.
+  """
+
 pub fn message(app: App) -> Text {
   if app.game.is_won() {
-    return "The tent is up! Every measurement is met, and the show can go on."
+    return "The tent is up! Every measurement is met, and the show can go on. Press n for a new plan."
   }
 
   match app.message {
@@ -25,7 +47,7 @@ pub fn message(app: App) -> Text {
     }
     :welcome => {
       "Place every pole so that the roof meets each measurement. Canvas drops 1 for each step "
-        + "along a row or a column, and the highest support wins."
+        + "along a row or a column, and the highest support wins. Press ? for help."
     }
   }
 }
