@@ -1,4 +1,4 @@
-// bigtop [--tent SIZE] [--plan NUMBER]
+// bigtop [SIZE [PLAN]]
 //
 // Runs the puzzle on the terminal until the player quits.
 import cli
@@ -16,7 +16,7 @@ data Options {
   plan: Int?,           // play the plan that has this number, and not a random one
 }
 
-Options is cli.Cli { tent as "--tent SIZE", plan as "--plan NUMBER" }
+Options is cli.Cli { tent as "SIZE", plan as "PLAN" }
 
 // How long the program has to finish after a signal such as SIGTERM.
 const time_to_stop = 5s

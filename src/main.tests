@@ -44,15 +44,15 @@ fn last_screen() -> Text {
   pane.frame(0).text()
 }
 
-test "the options choose the first plan" {
+test "the arguments choose the first plan" {
   run_as_written()
-  Env.arguments = ["--tent", "medium", "--plan", "42"]
+  Env.arguments = ["medium", "42"]
   Stdin.after(1s, "q")
   expect main() == 0 and last_screen().contains("medium tent, plan 42")
 }
 
-test "a wrong option is refused" {
+test "a wrong argument is refused" {
   run_as_written()
-  Env.arguments = [each("--tent", "--plan"), "huge"]
+  Env.arguments = each("huge", "small soon").words().map(word => "{word}")
   expect main() == 2 and Stdout.out.is_empty()
 }

@@ -1,6 +1,4 @@
-// Types into the built program, PROGRAM, on a terminal of its own, and checks what it draws.
-//
-// Keep this to starting, a key or two and quitting. Test whole screens with a ui.Session.
+// Plays the largest tent to the end in the built program, PROGRAM, on a terminal of its own.
 import exec
 import net
 import settings
@@ -15,6 +13,13 @@ fn wait_for(terminal: net.Conn, edit screen: tui.Pane, text: Str) {
   }
 }
 
+// `pole` is a height and a square, such as "8i7". The cursor goes there by way of the corner.
+fn keys_to_place(pole: Str) -> Text {
+  to_corner = "\x1b[D\x1b[A".repeat(8)
+  to_square = "\x1b[C".repeat(Int(pole[1] - 'a')) + "\x1b[B".repeat(Int(pole[2] - '1'))
+  to_corner + to_square + pole[..1]
+}
+
 fn main() {
   program = settings.program("PROGRAM") else panic("PROGRAM isn't set")
   options = exec.Start {
@@ -25,11 +30,19 @@ fn main() {
     input_permit: exec.any_input(),
   }
 
-  // To pass arguments, write "{program} ARG" in place of `program`.
-  :started(child) = exec.start(program, options) else panic("it didn't start")
+  :started(child) = exec.start("{program} large 1", options) else panic("it didn't start")
   terminal = Exec.stream(child, :input) else panic("it has no terminal")
   var screen = tui.Pane.new(80, 24, 0)
-  wait_for(terminal, edit screen, "POLES FOR THE BIG TOP")
+  wait_for(terminal, edit screen, "large tent, plan 1")
+  terminal.add("h".bytes)
+  wait_for(terminal, edit screen, "Hint 1: ▲8 would lift the roof too high")
+  for pole in ["8i7", "7i4", "6c3", "5f1", "5d5", "4d7"] { terminal.add(keys_to_place(pole).bytes) }
+  wait_for(terminal, edit screen, "The tent is up!")
+
+  // The artist only shows once the canvas has risen.
+  wait_for(terminal, edit screen, "│o│")
+  terminal.add("nl".bytes)
+  wait_for(terminal, edit screen, "Place every pole")
   terminal.add("q".bytes)
 
   // Read to the end, since it can't end while the terminal's buffer is full.
