@@ -12,3 +12,14 @@
 4. I never have to guess: the hints alone lead to the solution.
 5. I win exactly when all of the given poles are up, the ring is clear, the trapeze has room and every measurement is met.
 6. I can't put a pole in the ring, put two on one square or use a pole that I wasn't given.
+
+## Other rules
+- A plan prints at most two roof heights for each pole, and none that its hints could do without.
+- A pole may be put on a measured square, but no dealt plan has one there in its solution.
+- The trapeze needs a height of at least 3.
+- The hardest step weighs one measurement in a small tent, two together in a medium one and three in a large one.
+- Hints come in a fixed order, simplest first, and cost nothing. There are none once the tent is up.
+- A hint's crosses are hidden while every pole of the picked height is up, unless a hint is showing. A pole on a square that a hint has ruled out turns red.
+- A pole replaces the one on its square. The only pole of its height moves when it's placed again, but one of a pair has to be taken down first.
+- A size and a number always give the same plan, and the top line shows both. Nothing is saved.
+- In a window under 80 by 24, the game waits, and only q works.

@@ -12,7 +12,7 @@ import ./view
 
 // Poles for the Big Top: place the tent poles so that the canvas meets every measurement.
 data Options {
-  tent: Tent = :small,  // the size of the first tent
+  tent: Tent = :small,  // small (the default), medium or large
   plan: Int?,           // play the plan that has this number, and not a random one
 }
 
