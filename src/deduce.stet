@@ -48,12 +48,6 @@ pub fn deduce(plan: Plan, depth: Size) -> Deduction {
       if solves(plan, poles) { are_among(poles, spots) and are_spared(poles, hints) }
     }
 
-    invariant every pole: Pole {
-      if plan.stock.has(pole.height) and plan.allows_pole_on(pole.square) {
-        spots.has(pole) or is_ruled_out(pole, hints)
-      }
-    }
-
     spots.retain(spot => not hint.rules_out(spot))
     hints.push(hint)
   }

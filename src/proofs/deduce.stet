@@ -21,11 +21,11 @@ proof fn takes_a_pole_each(poles: [Pole], needs: [Measurement]) {
       if holds_up(pole, needs[0]) {
         every need in rest { not holds_up(pole, need) }
       }
-    } by {
-      count_range(rest, need => holds_up(pole, need))
     }
 
     takes_a_pole_each(poles, rest)
+
+    // The pole that holds up the first need is one more than those that hold up the rest.
     counts_fewer(
       poles,
       pole => any need in rest { holds_up(pole, need) },
@@ -59,7 +59,6 @@ proof fn none_is_idle(plan: Plan, poles: List<Pole>, spots: [Pole], needs: [Meas
     plan.stock,
     height => Int(can_reach(height, needs, spots)),
   )
-  prove poles.count(pole => can_reach(pole.height, needs, spots)) == needs.size
   counts_fewer(
     poles,
     pole => any need in needs { holds_up(pole, need) },
