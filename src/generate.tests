@@ -37,3 +37,12 @@ test "a number always gives the same plan, and the next number another" {
   expect generate(:medium, 7).plan == generate(:medium, 7).plan
   expect generate(:medium, 7).plan != generate(:medium, 8).plan
 }
+
+test "no roof height can be spared" {
+  tent = each(Tent.small, Tent.medium)
+  plan = generate(tent, each(1..=3)).plan
+  for spare in plan.measurements.filter(each => each.kind is :roof) {
+    measurements = plan.measurements.filter(each => each != spare)
+    expect Puzzle.of(Plan { ..copy plan, measurements }, tent.depth) is none
+  }
+}
