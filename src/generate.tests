@@ -46,3 +46,26 @@ test "no roof height can be spared" {
     expect Puzzle.of(Plan { ..copy plan, measurements }, tent.depth) is none
   }
 }
+
+// All that's printed on a plan, on one line.
+fn describe(plan: Plan) -> Text {
+  ring = plan.ring.map(square => square.name()).sorted()
+  measurements = plan.measurements.map(each => each.square.name() + each.label()).sorted()
+  "{plan.columns}x{plan.rows}, poles {plan.stock.map(height => "{height}").join(" ")}, "
+    + "ring {ring.join(" ")}, {measurements.join(" ")}"
+}
+
+// Players pass plan numbers on, so these lines, which the first version dealt, must never change.
+// If this fails, put back the generator's draws and choices, and don't write the file again.
+const first_dealt: [u8] = embed "golden/plans.txt"
+
+test "a size and a number give the plan that they always have" {
+  set_time_limit(120s)
+  lines = first_dealt.utf8_lossy().lines()
+  line = lines[each(0..lines.size)]
+  [size, digits] =
+    line.cut(':').0.words().list() else panic("a line starts with a size and a number")
+  tent = Tent.from_name(size) else panic("it's a size")
+  number = digits.to_int() else panic("it's a number")
+  expect "{size} {number}: {describe(generate(tent, number).plan)}" == line
+}
