@@ -1,5 +1,5 @@
 // One puzzle, and the player's work on it. This module knows nothing about the screen.
-import ./canvas { Height, Pole, Square }
+import ./canvas { Height, Pole, Square, roof_height }
 import ./deduce { Hint }
 import ./plan { count_of, is_pitched_on, solves }
 import ./puzzle { Puzzle }
@@ -19,28 +19,49 @@ pub type Game {
 
 pub type Refusal = no_such_pole | not_allowed_there | all_in_use
 
-pub fn Game.new(take puzzle: Puzzle) -> Game { Game { puzzle } }
+pub fn Game.new(take puzzle: Puzzle) -> Game {
+  claim result.puzzle == puzzle and result.poles.is_empty() and result.hints_shown == 0
+
+  Game { puzzle }
+}
 
 pub fn Game.pole_on(self, square: Square) -> Pole? {
+  claim every pole: Pole {
+    (result == pole) == (@poles.has(pole) and pole.square == square)
+  }
+
   @poles.first_where(pole => pole.square == square)
 }
 
 // How many poles of this height are still to be placed.
 pub fn Game.spare(self, height: Height) -> Int {
+  claim result == @puzzle.plan.stock.count_of(height) - @poles.count(pole => pole.height == height)
+  claim result >= 0
+
   count_of(@puzzle.plan.stock, height) - @poles.count(pole => pole.height == height)
 }
 
 // Puts a pole up, in place of any that's on its square. If it's the only one of its height and is
 // already up, it moves. Of equal poles, the player has to say which one moves, by taking it down.
 pub fn Game.place(edit self, pole: Pole) {
-  claim @puzzle == old @puzzle
+  spec is_only_one = (old @puzzle).plan.stock.count_of(pole.height) == 1
+  spec is_at_hand = (old self).spare(pole.height) > 0 or is_only_one or (old @poles).has(pole)
+  claim @puzzle == old @puzzle and @hints_shown == old @hints_shown
+  claim succeeds == (@puzzle.plan.allows_pole_on(pole.square) and is_at_hand)
   claim if succeeds { @poles.has(pole) } else { @poles == old @poles }
-  claim if @puzzle.plan.allows_pole_on(pole.square) and (old self).spare(pole.height) > 0 {
-    succeeds
-  }
 
+  // A refusal gives a true reason.
+  claim if fails Refusal.no_such_pole { not @puzzle.plan.stock.has(pole.height) }
+  claim if fails Refusal.not_allowed_there { not @puzzle.plan.allows_pole_on(pole.square) }
+  claim if fails Refusal.all_in_use { @puzzle.plan.stock.has(pole.height) and not is_at_hand }
+
+  // Nothing else goes up, and nothing comes down but the pole that's replaced and the one that
+  // moves.
+  claim every other in @poles { other == pole or (old @poles).has(other) }
   claim every other in old @poles {
-    other.square == pole.square or other.height == pole.height or @poles.has(other)
+    other.square == pole.square
+      or (is_only_one and other.height == pole.height)
+      or @poles.has(other)
   }
 
   given = count_of(@puzzle.plan.stock, pole.height)
@@ -48,14 +69,15 @@ pub fn Game.place(edit self, pole: Pole) {
   if not @puzzle.plan.allows_pole_on(pole.square) { fail Refusal.not_allowed_there }
 
   staying = @poles.filter(other => stays(other, pole, given))
-
-  if staying.count(other => other.height == pole.height) >= given { fail Refusal.all_in_use }
-
   prove every height: Height {
     staying.count(other => other.height == height) <= @poles.count(other => other.height == height)
   } by {
     filter_counts_fewer(@poles, other => stays(other, pole, given), height)
   }
+
+  proof filter_counts_fewer(@poles, other => stays(other, pole, given), pole.height)
+
+  if staying.count(other => other.height == pole.height) >= given { fail Refusal.all_in_use }
 
   @poles = staying + [pole]
 }
@@ -67,16 +89,24 @@ fn stays(pole: Pole, placed: Pole, given: Size) -> Bool {
 proof fn filter_counts_fewer(poles: [Pole], keeps: fn(Pole) -> Bool, height: Height) {
   claim poles.filter(keeps).count(pole => pole.height == height)
     <= poles.count(pole => pole.height == height)
+  claim if (any pole in poles { pole.height == height and not keeps(pole) }) {
+    poles.filter(keeps).count(pole => pole.height == height)
+      < poles.count(pole => pole.height == height)
+  }
 }
 
 pub fn Game.take_down(edit self, square: Square) {
-  claim @puzzle == old @puzzle
+  claim @puzzle == old @puzzle and @hints_shown == old @hints_shown
   claim @poles == (old @poles).filter(pole => pole.square != square)
 
   @poles.retain(pole => pole.square != square)
 }
 
 pub fn Game.has_room_for_trapeze(self) -> Bool {
+  claim result == every each in @puzzle.plan.measurements {
+    each.kind is :roof or roof_height(@poles, each.square) >= each.height
+  }
+
   @puzzle.plan.measurements.all(each => each.kind is :roof or each.fit(@poles) is :met)
 }
 

@@ -25,6 +25,11 @@ test "the only pole of its height moves, but one of a pair has to be taken down 
   expect game.poles == poles_at("2b1") and game.spare(2) == 1
 }
 
+test "one of a pair goes up beside the other, and only when it's asked for" {
+  expect after_placing("2a1").poles == poles_at("2a1")
+  expect after_placing("2a1 4f1 2b1").poles == poles_at("2a1 4f1 2b1")
+}
+
 test "a pole takes the place of the one on its square" {
   game = after_placing("2a1 4a1")
   expect game.poles == poles_at("4a1") and game.spare(2) == 2 and game.spare(4) == 0

@@ -29,6 +29,9 @@ pub fn Measurement.label(self) -> Text {
 pub type Fit = too_low | met | too_high
 
 pub fn Measurement.fit(self, poles: [Pole]) -> Fit {
+  claim (result is :too_low) == (roof_height(poles, @square) < @height)
+  claim (result is :too_high) == (@kind is :roof and roof_height(poles, @square) > @height)
+
   roof = roof_height(poles, @square)
   if roof < @height { return :too_low }
   if roof > @height and @kind is :roof { return :too_high }
@@ -37,6 +40,8 @@ pub fn Measurement.fit(self, poles: [Pole]) -> Fit {
 
 // Whether the square is on the ground, and outside the ring.
 pub fn Plan.allows_pole_on(self, square: Square) -> Bool {
+  claim result == is_pitched_on(self, [Pole { square, height: 1 }])
+
   square.column < @columns and square.row < @rows and not @ring.has(square)
 }
 
