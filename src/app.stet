@@ -3,7 +3,7 @@ import ./canvas { Height, Pole, Square }
 import ./deduce { Hint, heights_in }
 import ./game { Game, Refusal }
 import ./generate { Tent, generate }
-import ./plan { Plan }
+import ./plan { Plan, solves }
 import ./puzzle { Puzzle }
 import ./skyline
 
@@ -12,6 +12,9 @@ pub type Message = welcome | refused(Refusal, Height) | hint(Hint) | out_of_hint
 
 // A box over the game, which takes every key while it's open.
 pub type Dialog = new_plan | rules
+
+// A cross from the hint that's showing, one from an earlier hint, or the player's own.
+pub type Cross = fresh | earlier | pencilled
 
 pub data App {
   title: Text,
@@ -95,6 +98,15 @@ pub fn App.toggle_pencil_mark(edit self) {
 
 // The plan shows what's ruled out for the pole in hand, so this picks up the pole that it's about.
 pub fn App.ask_for_hint(edit self) {
+  // Until the tent is up, each request gives the next hint, and changes nothing else in the game.
+  spec next = (old @game).puzzle.hints.get((old @game).hints_shown)
+  claim @game.puzzle == (old @game).puzzle and @game.poles == (old @game).poles
+  claim if not (old @game).is_won() and next is some(hint) {
+    @game.hints_shown == (old @game).hints_shown + 1
+      and @message == :hint(hint)
+      and @in_hand == hint.height
+  }
+
   if @game.is_won() { return }
   hint = @game.take_hint() else {
     @message = :out_of_hints
@@ -106,8 +118,38 @@ pub fn App.ask_for_hint(edit self) {
 }
 
 // Crosses hide the roof's heights, so they're put away once there's no pole in hand to place.
-pub fn App.shows_crosses(self) -> Bool {
+fn App.shows_crosses(self) -> Bool {
+  claim if @game.spare(@in_hand) > 0 or @message is :hint(_) { result }
+
   @game.spare(@in_hand) > 0 or @message is :hint(_) | :out_of_hints
+}
+
+// The mark on a square that's ruled out for the pole in hand.
+pub fn App.cross_on(self, square: Square) -> Cross? {
+  spec held = Pole { square, height: @in_hand }
+  claim (result is some(:fresh | :earlier)) == (@shows_crosses() and @game.has_ruled_out(held))
+
+  // A hint's cross is never where the pole belongs.
+  claim every poles: List<Pole> {
+    if solves(@game.puzzle.plan, poles) and poles.has(held) {
+      result is not some(:fresh | :earlier)
+    }
+  }
+
+  // Once the hints have run out, there's one on every other square where it could be put.
+  claim if @game.has_shown_every_hint() and @game.spare(@in_hand) > 0 {
+    result is some(:fresh | :earlier)
+      or @game.puzzle.answer.has(held)
+      or not @game.puzzle.plan.allows_pole_on(square)
+  }
+
+  pole = Pole { square, height: @in_hand }
+  if @shows_crosses() and @game.hint_against(pole) is not none {
+    return if @message is :hint(hint) and hint.rules_out(pole) { :fresh } else { :earlier }
+  }
+
+  if @pencil_marks.has(pole) and not @game.is_won() { return :pencilled }
+  none
 }
 
 pub fn App.is_canvas_moving(self) -> Bool { @outline != skyline.outline(@plan(), @game.poles) }

@@ -19,6 +19,8 @@ pub type Reason =
 pub data Hint { height: Height, squares: List<Square>, reason: Reason }
 
 pub fn Hint.rules_out(self, pole: Pole) -> Bool {
+  claim result == not is_spared([pole], self)
+
   pole.height == @height and @squares.has(pole.square)
 }
 

@@ -121,14 +121,27 @@ pub fn Game.is_won(self) -> Bool {
 pub fn Game.take_hint(edit self) -> Hint? {
   claim @puzzle == old @puzzle and @poles == old @poles
   claim result == @puzzle.hints.get(old @hints_shown)
+  claim @hints_shown == min(old @hints_shown + 1, @puzzle.hints.size)
 
   hint = try @puzzle.hints.get(@hints_shown)
   @hints_shown += 1
   hint
 }
 
+// Whether any of the hints that the player has taken rules this pole out.
+pub spec fn Game.has_ruled_out(self, pole: Pole) -> Bool {
+  any position in 0..@hints_shown { @puzzle.hints[position].rules_out(pole) }
+}
+
+pub spec fn Game.has_shown_every_hint(self) -> Bool { @hints_shown == @puzzle.hints.size }
+
 // The position of the hint that has ruled this pole out, if one has been shown.
 pub fn Game.hint_against(self, pole: Pole) -> Size? {
+  claim (result is not none) == @has_ruled_out(pole)
+  claim if result is some(position) {
+    position < @hints_shown and @puzzle.hints[position].rules_out(pole)
+  }
+
   // Following the hints never leads the player away from a solution.
   claim every poles: List<Pole> {
     if solves(@puzzle.plan, poles) and poles.has(pole) { result is none }
@@ -139,6 +152,18 @@ pub fn Game.hint_against(self, pole: Pole) -> Size? {
 
 // The squares that the hints so far have left for a pole of this height.
 pub fn Game.squares_left(self, height: Height) -> List<Square> {
+  claim every square: Square {
+    result.has(square)
+      == (@puzzle.plan.allows_pole_on(square) and not @has_ruled_out(Pole { square, height }))
+  }
+
+  // The hints alone lead to the solution.
+  claim if @has_shown_every_hint() and @puzzle.plan.stock.has(height) {
+    every square: Square {
+      result.has(square) == @puzzle.answer.has(Pole { square, height })
+    }
+  }
+
   @puzzle.plan.squares().filter(square => {
     @puzzle.plan.allows_pole_on(square) and @hint_against(Pole { square, height }) is none
   })

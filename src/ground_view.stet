@@ -1,8 +1,8 @@
 // Draws the ground plan. The upper line of a square has the player's work, and the lower line has
 // what's printed on the plan.
 import extra/tui { Color, Frame, Style }
-import ./app { App }
-import ./canvas { Pole, Square, column_name, roof_height }
+import ./app { App, Cross }
+import ./canvas { Square, column_name, roof_height }
 import ./paints
 import ./plan { Fit, Measurement }
 
@@ -16,6 +16,12 @@ table mark(fit: Fit) -> (Str, Color) {
   :too_low  => (" ", paints.cream)
   :met      => ("✓", paints.green)
   :too_high => ("!", paints.alarm)
+}
+
+table chalked(cross: Cross) -> (Str, Color) {
+  :fresh     => ("✗", paints.chalk)
+  :earlier   => ("×", paints.old_chalk)
+  :pencilled => ("x", paints.gold)
 }
 
 pub fn draw(edit frame: Frame, app: App) {
@@ -70,23 +76,14 @@ fn work_on(app: App, square: Square) -> (Text, Style) {
     return ("▲{pole.height}", Style { color, bold: true })
   }
 
-  if cross_on(app, square) is some((cross, color)) { return (" {cross}", Style { color }) }
+  if app.cross_on(square) is some(cross) {
+    (sign, color) = chalked(cross)
+    return (" {sign}", Style { color })
+  }
 
   roof = roof_height(app.game.poles, square)
   color = if app.plan().ring.has(square) { paints.cream } else { paints.faint }
   (if roof == 0 { " ·" } else { " {roof}" }, Style { color })
-}
-
-// The mark on a square that's ruled out for the pole in hand.
-fn cross_on(app: App, square: Square) -> (Str, Color)? {
-  pole = Pole { square, height: app.in_hand }
-  if app.message is :hint(hint) and hint.rules_out(pole) { return ("✗", paints.chalk) }
-  if app.shows_crosses() and app.game.hint_against(pole) is not none {
-    return ("×", paints.old_chalk)
-  }
-
-  if app.pencil_marks.has(pole) and not app.game.is_won() { return ("x", paints.gold) }
-  none
 }
 
 // Whether the hint that's showing rests on this measurement.
