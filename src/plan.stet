@@ -3,6 +3,9 @@ import ./canvas { Height, Pole, Square, roof_height }
 
 pub type Extent = Int where 1 <= it <= 9
 
+// The screen has room for this many rows of squares.
+pub const max_rows = 7
+
 // A `roof` height has to be met exactly. Over the `trapeze`, the roof may also be higher.
 pub type Kind = roof | trapeze
 
@@ -38,11 +41,13 @@ pub fn Measurement.fit(self, poles: [Pole]) -> Fit {
   :met
 }
 
+fn Plan.has_square(self, square: Square) -> Bool { square.column < @columns and square.row < @rows }
+
 // Whether the square is on the ground, and outside the ring.
 pub fn Plan.allows_pole_on(self, square: Square) -> Bool {
   claim result == is_pitched_on(self, [Pole { square, height: 1 }])
 
-  square.column < @columns and square.row < @rows and not @ring.has(square)
+  @has_square(square) and not @ring.has(square)
 }
 
 // Every square of the ground, in reading order.
@@ -59,12 +64,32 @@ pub fn Plan.squares(self) -> List<Square> {
   squares
 }
 
+// A printed plan has room for one measurement on each square, and for nothing off the ground.
+pub spec fn is_printable(plan: Plan) -> Bool {
+  plan.rows <= max_rows
+    and plan.measurements.all_distinct(each => each.square)
+    and every each in plan.measurements { is_on_ground(plan, each.square) }
+    and every square in plan.ring { is_on_ground(plan, square) }
+}
+
+pub spec fn is_on_ground(plan: Plan, square: Square) -> Bool {
+  square.column < plan.columns and square.row < plan.rows
+}
+
+pub fn Plan.can_be_printed(self) -> Bool {
+  claim result == is_printable(self)
+
+  measured = @measurements.map(each => each.square)
+  @rows <= max_rows
+    and are_apart(measured)
+    and measured.all(square => @has_square(square))
+    and @ring.all(square => @has_square(square))
+}
+
 // The poles stand where poles may, and no two are on one square.
 pub spec fn is_pitched_on(plan: Plan, poles: [Pole]) -> Bool {
   poles.all_distinct(pole => pole.square) and every pole in poles {
-    pole.square.column < plan.columns
-      and pole.square.row < plan.rows
-      and not plan.ring.has(pole.square)
+    is_on_ground(plan, pole.square) and not plan.ring.has(pole.square)
   }
 }
 
@@ -86,7 +111,7 @@ pub fn Plan.is_solved_by(self, poles: [Pole]) -> Bool {
   heights = poles.map(pole => pole.height)
   (heights + @stock).all(height => count_of(heights, height) == count_of(@stock, height))
     and poles.all(pole => @allows_pole_on(pole.square))
-    and are_apart(poles)
+    and are_apart(poles.map(pole => pole.square))
     and @measurements.all(measurement => measurement.fit(poles) is :met)
 }
 
@@ -96,11 +121,11 @@ pub fn count_of(heights: [Height], height: Height) -> Size {
   heights.count(other => other == height)
 }
 
-fn are_apart(poles: [Pole]) -> Bool {
-  claim result == poles.all_distinct(pole => pole.square)
+fn are_apart(squares: [Square]) -> Bool {
+  claim result == squares.all_distinct(square => square)
 
-  for index, pole in poles {
-    if poles[..index].any(earlier => earlier.square == pole.square) { return false }
+  for index, square in squares {
+    if squares[..index].has(square) { return false }
   }
 
   true

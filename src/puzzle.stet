@@ -1,13 +1,15 @@
 // A plan that's fit to be played.
 import ./canvas { Pole }
 import ./deduce { Hint, are_among, are_spared, is_ruled_out }
-import ./plan { Plan, solves }
+import ./plan { Plan, is_printable, solves }
 
 pub type Puzzle {
   pub readonly plan: Plan,
   pub readonly hints: List<Hint>,
   pub readonly answer: List<Pole>,
 }
+  // The hints and the win can't depend on anything that the screen has no place for.
+  claim is_printable(@plan)
   // There's a solution, and any other is the same but for the order of its poles. A pole is just a
   // height on a square, so swapping equal poles makes no new solution.
   claim solves(@plan, @answer)
@@ -22,9 +24,11 @@ pub type Puzzle {
     }
   }
 
-// Returns none unless hints of this depth are enough to solve the plan.
+// Returns none unless the plan can be printed, and hints of this depth are enough to solve it.
 pub fn Puzzle.of(plan: Plan, depth: Size) -> Puzzle? {
   claim if result is some(puzzle) { puzzle.plan == plan }
+
+  if not plan.can_be_printed() { return none }
 
   deduction = deduce.deduce(plan, depth)
   answer = deduction.spots

@@ -16,7 +16,7 @@ const winch_period = 25ms
 
 // There's room for the largest tent, so that nothing moves from one plan to the next.
 const plan_width = ground_view.margin + 9 * ground_view.square_width
-const plan_height = 1 + 7 * ground_view.square_height
+const plan_height = 1 + plan.max_rows * ground_view.square_height
 
 const legend = "▲ pole   =4 roof exactly 4   ≥4 trapeze, roof 4 or more   ░ ring   × ruled out"
 const key_list = "←↑↓→  1-9 place  Space put/lift  Tab pick  x mark  h hint  n new  ? help  q quit"
