@@ -5,6 +5,7 @@
 // measurement above the ground, which some pole has to hold up.
 import ./canvas { Height, Pole, Square }
 import ./plan { Measurement, Plan, solves }
+import ./reasons { are_justified, is_in_reach, is_justified, is_open, supports }
 
 part proofs/deduce
 
@@ -44,11 +45,15 @@ pub fn deduce(plan: Plan, depth: Size) -> Deduction {
     }
   }
 
+  claim are_justified(plan, result.hints)
+
   var hints = List<Hint>(), spots = all_spots(plan)
   while next_hint(plan, spots, depth) is some(hint) {
     invariant every poles: List<Pole> {
       if solves(plan, poles) { are_among(poles, spots) and are_spared(poles, hints) }
     }
+
+    invariant are_left_by(plan, hints, spots) and are_justified(plan, hints)
 
     spots.retain(spot => not hint.rules_out(spot))
     hints.push(hint)
@@ -69,6 +74,11 @@ pub spec fn is_spared(poles: [Pole], hint: Hint) -> Bool {
   every pole in poles {
     pole.height != hint.height or not hint.squares.has(pole.square)
   }
+}
+
+// The spots are just what these hints leave open.
+spec fn are_left_by(plan: Plan, hints: [Hint], spots: [Pole]) -> Bool {
+  every pole: Pole { spots.has(pole) == is_open(plan, hints, pole) }
 }
 
 // The different heights that the plan's poles have, tallest first.
@@ -97,6 +107,12 @@ fn next_hint(plan: Plan, spots: [Pole], depth: Size) -> Hint? {
     }
   }
 
+  claim if result is some(hint) {
+    every earlier: List<Hint> {
+      if are_left_by(plan, earlier, spots) { is_justified(plan, earlier, hint) }
+    }
+  }
+
   if spots.first_where(spot => is_too_tall(plan, spot)) is some(spot) {
     return too_tall_hint(plan, spots, spot.height)
   }
@@ -116,6 +132,10 @@ fn is_too_tall(plan: Plan, pole: Pole) -> Bool {
 fn too_tall_hint(plan: Plan, spots: [Pole], height: Height) -> Hint {
   claim every poles: List<Pole> {
     if solves(plan, poles) { is_spared(poles, result) }
+  }
+
+  claim every earlier: List<Hint> {
+    if are_left_by(plan, earlier, spots) { is_justified(plan, earlier, result) }
   }
 
   ruled_out = spots.filter(spot => spot.height == height and is_too_tall(plan, spot))
@@ -155,6 +175,12 @@ fn needed_hint(plan: Plan, spots: [Pole], needs: [Measurement], height: Height) 
     }
   }
 
+  claim if result is some(hint) {
+    every earlier: List<Hint> {
+      if are_left_by(plan, earlier, spots) { is_justified(plan, earlier, hint) }
+    }
+  }
+
   reaching = poles_reaching(plan, needs, spots)
   is_taken_up = needs.all(need => need.height > 0 and plan.measurements.has(need))
     and are_separate(needs, spots)
@@ -168,6 +194,16 @@ fn needed_hint(plan: Plan, spots: [Pole], needs: [Measurement], height: Height) 
     }
   } by {
     none_is_idle(plan, poles, spots, needs)
+  }
+
+  prove every earlier: List<Hint> {
+    if are_left_by(plan, earlier, spots) {
+      reaching == plan.stock.filter(other => is_in_reach(plan, earlier, needs, other))
+        and reaching.has(height)
+    }
+  } by {
+    reach_is_the_same(plan, earlier, spots, needs)
+    prove plan.stock.has(height)
   }
 
   squares = idle_spots(height, needs, spots).map(spot => spot.square)

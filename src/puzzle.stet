@@ -2,6 +2,7 @@
 import ./canvas { Pole }
 import ./deduce { Hint, are_among, are_spared, is_ruled_out }
 import ./plan { Plan, is_printable, solves }
+import ./reasons { are_justified }
 
 pub type Puzzle {
   pub readonly plan: Plan,
@@ -16,6 +17,8 @@ pub type Puzzle {
   claim every poles: List<Pole> {
     if solves(@plan, poles) { is_permutation(poles, @answer) }
   }
+  // What each hint gives as its reason is true, and accounts for all that it rules out.
+  claim are_justified(@plan, @hints)
   // The hints never rule out a pole's own square, and between them they rule out all the others.
   claim are_spared(@answer, @hints)
   claim every pole: Pole {

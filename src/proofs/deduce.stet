@@ -65,3 +65,21 @@ proof fn none_is_idle(plan: Plan, poles: List<Pole>, spots: [Pole], needs: [Meas
     pole => can_reach(pole.height, needs, spots),
   )
 }
+
+// The poles that reach the needs from the spots are those that the earlier hints leave in reach.
+proof fn reach_is_the_same(plan: Plan, earlier: [Hint], spots: [Pole], needs: [Measurement]) {
+  require spots.size <= 1 << 48, needs.size <= 1 << 48
+  require are_left_by(plan, earlier, spots), every need in needs { need.height > 0 }
+  claim plan.stock.filter(height => can_reach(height, needs, spots))
+    == plan.stock.filter(height => is_in_reach(plan, earlier, needs, height))
+
+  prove every pole: Pole {
+    holds_any(pole, needs) == any need in needs { supports(pole, need) }
+  }
+
+  filter_same(
+    plan.stock,
+    height => can_reach(height, needs, spots),
+    height => is_in_reach(plan, earlier, needs, height),
+  )
+}
