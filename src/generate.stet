@@ -2,7 +2,7 @@
 // measurement that the hints can do without.
 import random { Rng }
 import ./canvas { Height, Pole, Square, roof_height }
-import ./plan { Extent, Measurement, Plan }
+import ./plan { Extent, Measurement, Plan, is_pitched_on, solves }
 import ./puzzle { Puzzle }
 
 // `depth` is how many measurements the hardest step of a solution weighs together.
@@ -23,9 +23,26 @@ const min_headroom = 3
 
 // The same tent and number always give the same puzzle.
 pub fn generate(tent: Tent, number: Int) -> Puzzle {
+  claim gives_no_pole_away(result) and has_a_trapeze(result.plan)
+  claim result.plan.measurements.count(each => each.kind is :roof) <= 2 * tent.poles
+
   var rng = random.stream(number, Int(tent))
   loop {
     if draft(tent, edit rng) is some(puzzle) and is_worth_playing(puzzle, tent) { return puzzle }
+  }
+}
+
+// No pole of the solution stands on a measured square.
+pub spec fn gives_no_pole_away(puzzle: Puzzle) -> Bool {
+  every pole in puzzle.answer {
+    every each in puzzle.plan.measurements { each.square != pole.square }
+  }
+}
+
+// There's a trapeze, which is over the ring and needs a height of at least 3.
+pub spec fn has_a_trapeze(plan: Plan) -> Bool {
+  plan.measurements.any(each => each.kind is :trapeze) and every each in plan.measurements {
+    if each.kind is :trapeze { plan.ring.has(each.square) and each.height >= 3 }
   }
 }
 
@@ -37,6 +54,8 @@ fn is_worth_playing(puzzle: Puzzle, tent: Tent) -> Bool {
 
 // Returns none if the poles happen to make a poor tent.
 fn draft(tent: Tent, edit rng: Rng) -> Puzzle? {
+  claim if result is some(puzzle) { gives_no_pole_away(puzzle) and has_a_trapeze(puzzle.plan) }
+
   var plan = Plan {
     columns: tent.columns,
     rows: tent.rows,
@@ -58,7 +77,13 @@ fn draft(tent: Tent, edit rng: Rng) -> Puzzle? {
   rng.shuffle(edit squares)
   plan.measurements =
     trapeze + squares.map(square => Measurement { square, height: roof_height(poles, square) })
-  thin_out(try Puzzle.of(plan, tent.depth), tent.depth)
+  full = try Puzzle.of(plan, tent.depth)
+
+  // The poles that were pitched are a solution, and so they're the only one.
+  prove solves(plan, poles)
+  prove is_permutation(poles, full.answer)
+  prove gives_no_pole_away(full) and has_a_trapeze(full.plan)
+  thin_out(full, tent.depth)
 }
 
 // A square block, with at least one square between it and each edge.
@@ -70,6 +95,8 @@ fn choose_ring(tent: Tent, edit rng: Rng) -> List<Square> {
 }
 
 fn pitch(plan: Plan, edit rng: Rng) -> List<Pole> {
+  claim is_pitched_on(plan, result) and result.map(pole => pole.height) == plan.stock
+
   var squares = plan.squares().filter(square => plan.allows_pole_on(square))
   rng.shuffle(edit squares)
   List.filled_by(plan.stock.size, i => Pole { square: squares[i], height: plan.stock[i] })
@@ -82,6 +109,14 @@ fn is_peak(pole: Pole, poles: [Pole]) -> Bool {
 
 // The trapeze swings along one row of the ring, and needs all the room that there is.
 fn hang_trapeze(ring: [Square], poles: [Pole], edit rng: Rng) -> List<Measurement>? {
+  claim if result is some(trapeze) {
+    not trapeze.is_empty() and every each in trapeze {
+      each.kind is :trapeze
+        and ring.has(each.square)
+        and 3 <= each.height <= roof_height(poles, each.square)
+    }
+  }
+
   row = ring[rng.below(ring.size)].row
   span = ring.filter(square => square.row == row)
   height = span.map(square => roof_height(poles, square)).min() else panic("the ring has that row")
@@ -91,11 +126,23 @@ fn hang_trapeze(ring: [Square], poles: [Pole], edit rng: Rng) -> List<Measuremen
 
 // Tries the puzzle without each roof height in turn, and leaves out those that it can spare.
 fn thin_out(full: Puzzle, depth: Size) -> Puzzle {
+  claim is_thinned_from(result.plan, full.plan)
+  claim is_permutation(full.answer, result.answer) by { prove solves(result.plan, full.answer) }
+
   var puzzle = full, trial = copy full.plan
   for spare in full.plan.measurements.filter(each => each.kind is :roof) {
+    invariant is_thinned_from(puzzle.plan, full.plan) and is_thinned_from(trial, full.plan)
+
     trial.measurements = puzzle.plan.measurements.filter(each => each != spare)
     if Puzzle.of(trial, depth) is some(thinner) { puzzle = thinner }
   }
 
   puzzle
+}
+
+// It's the same plan, but for some roof heights that are left out.
+spec fn is_thinned_from(thin: Plan, full: Plan) -> Bool {
+  thin == Plan { ..full, measurements: thin.measurements }
+    and every each in thin.measurements { full.measurements.has(each) }
+    and every each in full.measurements { each.kind is :roof or thin.measurements.has(each) }
 }

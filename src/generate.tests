@@ -18,6 +18,7 @@ test "a plan has a ring, a trapeze over it, and only a few roof heights" {
   expect plan.stock.size == tent.poles and plan.stock.first() != plan.stock.last()
   expect plan.ring.size == tent.ring_width * tent.ring_width
   expect trapeze.size == tent.ring_width
+  expect trapeze.all(each => each.square.row == trapeze[0].square.row)
   expect trapeze.all(each => plan.ring.has(each.square) and each.height >= 3)
   expect 0 < plan.measurements.size - trapeze.size <= 2 * tent.poles
   expect plan.measurements.all(each => plan.squares().has(each.square))
@@ -39,7 +40,8 @@ test "a number always gives the same plan, and the next number another" {
 }
 
 test "no roof height can be spared" {
-  tent = each(Tent.small, Tent.medium)
+  set_time_limit(120s)
+  tent = each(Tent.all)
   plan = generate(tent, each(1..=3)).plan
   for spare in plan.measurements.filter(each => each.kind is :roof) {
     measurements = plan.measurements.filter(each => each != spare)

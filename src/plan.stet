@@ -56,9 +56,21 @@ pub fn Plan.squares(self) -> List<Square> {
     result.has(square) == (square.column < @columns and square.row < @rows)
   }
 
+  claim result.all_distinct(square => square)
+
   var squares = List<Square>()
   for row in 0..@rows {
-    for column in 0..@columns { squares.push(Square { column, row }) }
+    invariant squares.all_distinct(square => square)
+      and every square in squares { square.row < row }
+
+    for column in 0..@columns {
+      invariant squares.all_distinct(square => square)
+      invariant every square in squares {
+        square.row < row or (square.row == row and square.column < column)
+      }
+
+      squares.push(Square { column, row })
+    }
   }
 
   squares
