@@ -1,17 +1,6 @@
 // A Session runs the view with no terminal.
-import extra/tui { Frame }
+import ./screens { press, render }
 import ./sketches { at, poles_at, sample_puzzle }
-
-fn render(edit session: ui.Session, edit app: App) -> Frame {
-  session.render((edit provider) => with ui.View = edit provider { show(edit app) })
-}
-
-// In `keys`, the arrows are written as < > ^ and v.
-fn press(edit session: ui.Session, keys: Str) {
-  session.send_keys(
-    keys.replace("<", "\x1b[D").replace(">", "\x1b[C").replace("^", "\x1b[A").replace("v", "\x1b[B")
-  )
-}
 
 // Types the keys into a game of the sample puzzle, and returns the state and the screen.
 fn play(keys: Str) -> (App, Text) {

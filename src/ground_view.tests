@@ -1,0 +1,62 @@
+// These tests read dealt plans back from the screen.
+import ./canvas { Pole }
+import ./generate { Tent }
+import ./plan { Plan }
+import ./screens { Player }
+
+fn in_reading_order(plan: Plan) -> Plan {
+  Plan {
+    ..copy plan,
+    ring: plan.ring.sorted_by(square => (square.row, square.column)),
+    measurements: plan.measurements.sorted_by(each => (each.square.row, each.square.column)),
+  }
+}
+
+// Takes every hint, and then puts each pole where the screen has no cross for it.
+fn follow_the_crosses(app: App) {
+  dealt = in_reading_order(app.plan())
+  var player = Player.new(copy app), screen = player.press("")
+  for _ in 0..=app.game.puzzle.hints.size {
+    expect screen.plan() == dealt
+    screen = player.press("h")
+  }
+
+  expect screen.message().starts_with("There's nothing more to rule out.")
+  var poles = List<Pole>()
+  for _ in Set.of(dealt.stock) {
+    screen = player.press("\t")
+    left = screen.squares()
+      .filter(square => not screen.is_crossed(square) and not dealt.ring.has(square))
+    poles.append(left.map(square => Pole { square, height: screen.in_hand() }))
+  }
+
+  expect poles.map(pole => pole.height).sorted() == dealt.stock.sorted()
+  for pole in poles {
+    expect not screen.message().starts_with("The tent is up!")
+    screen = player.press_on(pole.square, "{pole.height}")
+    expect screen.plan() == dealt and screen.work_on(pole.square) == "▲{pole.height}"
+  }
+
+  expect screen.message().starts_with("The tent is up!")
+}
+
+test "the screen always shows the whole plan, and its crosses lead to the solution" {
+  set_time_limit(120s)
+  follow_the_crosses(App.deal(each(Tent.all), each(1..=4)))
+}
+
+test "it does so for a small plan of any number" (number: Int) {
+  set_time_limit(120s)
+  follow_the_crosses(App.deal(:small, number))
+}
+
+test "neither the cursor, a pole nor a pencil mark hides any of the plan" {
+  set_time_limit(120s)
+  app = App.deal(each(Tent.all), 1)
+  dealt = in_reading_order(app.plan())
+  var player = Player.new(app)
+  for square in dealt.squares() {
+    screen = player.press_on(square, "x ")
+    expect screen.cursor() == square and screen.plan() == dealt
+  }
+}

@@ -1,0 +1,118 @@
+// Plays the game with no terminal, and reads the screen as a player would. The reading is written
+// from what the screen looks like, and shares no function or constant with the drawing.
+import extra/term_ui as ui
+import extra/tui { Frame }
+import ./app { App }
+import ./canvas { Height, Square }
+import ./plan { Kind, Measurement, Plan }
+import ./view
+
+pub fn render(edit session: ui.Session, edit app: App) -> Frame {
+  session.render((edit provider) => with ui.View = edit provider { view.show(edit app) })
+}
+
+// In `keys`, the arrows are written as < > ^ and v.
+pub fn press(edit session: ui.Session, keys: Str) {
+  session.send_keys(
+    keys.replace("<", "\x1b[D").replace(">", "\x1b[C").replace("^", "\x1b[A").replace("v", "\x1b[B")
+  )
+}
+
+// A game in the smallest window that it allows.
+pub type Player { app: App, session: ui.Session }
+
+pub fn Player.new(take app: App) -> Player { Player { app, session: ui.Session.new((80, 24)) } }
+
+// Types the keys, and returns what the screen then shows.
+pub fn Player.press(edit self, keys: Str) -> Screen {
+  press(edit @session, keys)
+  lines = render(edit @session, edit @app).text().lines()
+  Screen { lines: lines.map(line => line.pad_end(80).char_list()) }
+}
+
+// Moves the cursor to the square, and then types the keys.
+pub fn Player.press_on(edit self, square: Square, keys: Str = "") -> Screen {
+  cursor = @press("").cursor()
+  east = square.column - cursor.column
+  south = square.row - cursor.row
+  across = if east < 0 { "<".repeat(-east) } else { ">".repeat(east) }
+  down = if south < 0 { "^".repeat(-south) } else { "v".repeat(south) }
+  @press(across + down + keys)
+}
+
+pub type Screen { lines: List<List<Char>> }
+
+fn Screen.text_at(self, line: Int, column: Int, width: Int) -> Text {
+  @lines[line][column..column + width].map(char => "{char}").join("")
+}
+
+fn Screen.line(self, line: Int) -> Text { "{@text_at(line, 0, 80).trim()}" }
+
+// A square is four characters wide. Its upper line has the player's work, and its lower the plan's.
+fn Screen.upper(self, square: Square) -> Text {
+  @text_at(2 + 2 * square.row, 2 + 4 * square.column, 4)
+}
+
+fn Screen.lower(self, square: Square) -> Text {
+  @text_at(3 + 2 * square.row, 2 + 4 * square.column, 4)
+}
+
+// The squares that the letters and numbers along the edges name, in reading order.
+pub fn Screen.squares(self) -> List<Square> {
+  letters = @text_at(1, 0, 38).words().list().join("")
+  numbers = List.filled_by(15, i => @text_at(2 + i, 0, 1)).filter(text => text.to_int() is not none)
+  expect "abcdefghi".starts_with(letters) and "123456789".starts_with(numbers.join(""))
+  List.filled_by(letters.size * numbers.size, i => {
+    Square { column: i % letters.size, row: i / letters.size }
+  })
+}
+
+pub fn Screen.cursor(self) -> Square {
+  [square] = @squares().filter(square => @upper(square).starts_with("[")) else panic("one cursor")
+  square
+}
+
+// A pole such as "▲4", a cross, or the roof's height.
+pub fn Screen.work_on(self, square: Square) -> Text {
+  "{@text_at(2 + 2 * square.row, 3 + 4 * square.column, 2).trim()}"
+}
+
+pub fn Screen.is_crossed(self, square: Square) -> Bool { @work_on(square) is "×" | "✗" }
+
+fn Screen.measurement_on(self, square: Square) -> Measurement? {
+  chars = @lower(square).char_list()
+  kind: Kind = match chars[1] {
+    '=' => :roof
+    '≥' => :trapeze
+    else => return none
+  }
+
+  Measurement { square, height: chars[2].to_digit(10) else panic("it has a height"), kind }
+}
+
+// The height of each pole in this part of the rack, whether it's up or not.
+fn heights_on(rack: Str) -> List<Height> {
+  rack.bytes.filter(byte => byte.is_digit()).map(digit => Int(digit - '0'))
+}
+
+pub fn Screen.in_hand(self) -> Height {
+  heights_on(@line(17).cut('[').1 else panic("it has one"))[0]
+}
+
+// Its ring and its measurements are in reading order.
+pub fn Screen.plan(self) -> Plan {
+  squares = @squares()
+  corner = squares[squares.size - 1]
+  Plan {
+    columns: corner.column + 1,
+    rows: corner.row + 1,
+    ring: squares.filter(square => @lower(square).starts_with("░")),
+    stock: heights_on(@line(17).cut_text("Roof").0),
+    measurements: squares.filter_map(square => @measurement_on(square)),
+  }
+}
+
+// What the foreman says, as one line.
+pub fn Screen.message(self) -> Text {
+  List.filled_by(4, i => @line(19 + i)).join(" ").words().list().join(" ")
+}
