@@ -112,6 +112,9 @@ pub fn Screen.plan(self) -> Plan {
   }
 }
 
+// Why the cursor's square is ruled out.
+pub fn Screen.remark(self) -> Text { @line(18) }
+
 // What the foreman says, as one line.
 pub fn Screen.message(self) -> Text {
   List.filled_by(4, i => @line(19 + i)).join(" ").words().list().join(" ")
