@@ -3,7 +3,7 @@
 import ./canvas { Height, Pole, Square }
 import ./plan { Plan }
 
-fn roof_over(poles: [Pole], square: Square) -> Int {
+pub fn roof_over(poles: [Pole], square: Square) -> Int {
   var roof = 0
   for pole in poles {
     away = (pole.square.column - square.column).abs() + (pole.square.row - square.row).abs()

@@ -79,6 +79,9 @@ pub fn Screen.work_on(self, square: Square) -> Text {
 
 pub fn Screen.is_crossed(self, square: Square) -> Bool { @work_on(square) is "×" | "✗" }
 
+// The sign after a square's measurement.
+pub fn Screen.sign_on(self, square: Square) -> Char { @lower(square).char_list()[3] }
+
 fn Screen.measurement_on(self, square: Square) -> Measurement? {
   chars = @lower(square).char_list()
   kind: Kind = match chars[1] {
@@ -95,9 +98,7 @@ fn heights_on(rack: Str) -> List<Height> {
   rack.bytes.filter(byte => byte.is_digit()).map(digit => Int(digit - '0'))
 }
 
-pub fn Screen.in_hand(self) -> Height {
-  heights_on(@line(17).cut('[').1 else panic("it has one"))[0]
-}
+pub fn Screen.in_hand(self) -> Height { heights_on(@rack().cut('[').1 else panic("it has one"))[0] }
 
 // Its ring and its measurements are in reading order.
 pub fn Screen.plan(self) -> Plan {
@@ -107,10 +108,13 @@ pub fn Screen.plan(self) -> Plan {
     columns: corner.column + 1,
     rows: corner.row + 1,
     ring: squares.filter(square => @lower(square).starts_with("░")),
-    stock: heights_on(@line(17).cut_text("Roof").0),
+    stock: heights_on(@rack().cut_text("Roof").0),
     measurements: squares.filter_map(square => @measurement_on(square)),
   }
 }
+
+// The poles, and how much of the plan is met.
+pub fn Screen.rack(self) -> Text { @line(17) }
 
 // Why the cursor's square is ruled out.
 pub fn Screen.remark(self) -> Text { @line(18) }
