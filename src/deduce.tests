@@ -42,6 +42,16 @@ test "equal poles are placed by weighing two measurements together" {
   expect deduce(plan, 2).spots == poles_at("2b1 2f1")
 }
 
+test "a simpler hint comes first, even if a harder one could be given" {
+  plan = plan_from("422", ["3 . . . . . . . .", ". . . . . . . . .", ". . . . 1 . . . 1"])
+  weighed = deduce(plan, 3).hints.map(hint => match hint.reason {
+    :too_tall(_) => 0
+    :needed(needs, _) => needs.size
+  })
+
+  expect weighed == [0, 0, 1, 2]
+}
+
 test "two measurements that one pole could hold up don't tie down two" {
   expect deduce(plan_from("22", ["1 . 1 . . ."]), 2).spots == poles_at("2b1 2d1 2e1 2f1")
 }

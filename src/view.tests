@@ -46,7 +46,8 @@ test "the cursor stops at the edges" {
 
 test "Space places the pole in hand or takes one down, and Tab picks another" {
   expect app_after(" >\t ").game.poles == poles_at("4a1 2b1")
-  expect app_after(each("  ", "4\x7f")).game.poles.is_empty()
+  expect app_after("\r").game.poles == poles_at("4a1")
+  expect app_after(each("  ", "\r\r", "4\x7f", "4\x1b[3~")).game.poles.is_empty()
   expect app_after("\t\t").in_hand == 4 and app_after("\x1b[Z").in_hand == 2
   expect app_after("2\t ").in_hand == 2
 }
@@ -73,6 +74,51 @@ test "a window of any size can be drawn, and a small one says so" (columns: u8, 
   var app = App.new(sample_puzzle()), session = ui.Session.new((Int(columns), Int(rows)))
   screen = render(edit session, edit app).text()
   expect screen.contains("POLES") == (columns >= 80 and rows >= 24)
+}
+
+test "in a small window the game waits, and it's as it was when the window grows" {
+  var app = App.new(sample_puzzle()), session = ui.Session.new((80, 24))
+  press(edit session, "2>h")
+  before = render(edit session, edit app).text()
+
+  session.resize(each((79, 24), (80, 23)))
+  press(edit session, each("4", " ", "<", "\t", "x", "h", "ns", "?"))
+  expect render(edit session, edit app).text().starts_with("The tent needs a window")
+  session.resize((80, 24))
+  expect render(edit session, edit app).text() == before
+}
+
+test "q quits from a dialog, and from a window that's too small" {
+  var app = App.new(sample_puzzle()), session = ui.Session.new((80, 24))
+  press(edit session, each("", "n", "?"))
+  _ = render(edit session, edit app)
+  session.resize(each((80, 24), (40, 10)))
+  _ = render(edit session, edit app)
+  expect not session.has_quit()
+
+  press(edit session, "q")
+  _ = render(edit session, edit app)
+  expect session.has_quit()
+}
+
+// What's written on the ground plan in the styles that pass the test.
+fn styled_after(keys: Str, is_wanted: fn(Style) -> Bool) -> List<Text> {
+  var app = App.new(sample_puzzle()), session = ui.Session.new((80, 24))
+  press(edit session, keys)
+  runs = render(edit session, edit app).runs()[1..10].flat_map(line => copy line)
+  runs.filter(run => is_wanted(run.style)).map(run => "{run.text.trim()}")
+}
+
+test "a pole turns red once a hint has ruled out its square, and not before" {
+  expect styled_after("4>2", style => style.color == paints.alarm).is_empty()
+  expect styled_after("4>2h", style => style.color == paints.alarm) == ["▲4"]
+  expect styled_after(">>>4hhhhhh", style => style.color == paints.alarm).is_empty()
+}
+
+test "the measurements that a hint cites are lit up while it shows" {
+  expect styled_after("hhh", style => style.background == paints.chalk) == ["=3"]
+  expect styled_after("hhhh", style => style.background == paints.chalk) == ["=1", "=1"]
+  expect styled_after("hhh4", style => style.background == paints.chalk).is_empty()
 }
 
 test "a hint crosses squares out, and says why" {
