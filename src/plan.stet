@@ -63,14 +63,7 @@ pub fn Plan.squares(self) -> List<Square> {
     invariant squares.all_distinct(square => square)
       and every square in squares { square.row < row }
 
-    for column in 0..@columns {
-      invariant squares.all_distinct(square => square)
-      invariant every square in squares {
-        square.row < row or (square.row == row and square.column < column)
-      }
-
-      squares.push(Square { column, row })
-    }
+    for column in 0..@columns { squares.push(Square { column, row }) }
   }
 
   squares

@@ -11,12 +11,6 @@ proof fn takes_a_pole_each(poles: [Pole], needs: [Measurement]) {
 
   if needs.size > 0 {
     rest = needs[1..]
-    prove needs == [needs[0]] + rest
-    prove every pole in poles {
-      needs.count(need => holds_up(pole, need))
-        == Int(holds_up(pole, needs[0])) + rest.count(need => holds_up(pole, need))
-    }
-
     prove every pole in poles {
       if holds_up(pole, needs[0]) {
         every need in rest { not holds_up(pole, need) }
@@ -72,10 +66,6 @@ proof fn reach_is_the_same(plan: Plan, earlier: [Hint], spots: [Pole], needs: [M
   require are_left_by(plan, earlier, spots), every need in needs { need.height > 0 }
   claim plan.stock.filter(height => can_reach(height, needs, spots))
     == plan.stock.filter(height => is_in_reach(plan, earlier, needs, height))
-
-  prove every pole: Pole {
-    holds_any(pole, needs) == any need in needs { supports(pole, need) }
-  }
 
   filter_same(
     plan.stock,
