@@ -24,7 +24,7 @@ const min_headroom = 3
 // The same tent and number always give the same puzzle.
 pub fn generate(tent: Tent, number: Int) -> Puzzle {
   claim gives_no_pole_away(result) and has_a_trapeze(result.plan)
-  claim result.plan.measurements.count(each => each.kind is :roof) <= 2 * tent.poles
+  claim result.plan.measurements.count(each => each.kind is :roof) <= 2 * result.plan.stock.size
 
   var rng = random.stream(number, Int(tent))
   loop {
@@ -55,6 +55,7 @@ fn is_worth_playing(puzzle: Puzzle, tent: Tent) -> Bool {
 // Returns none if the poles happen to make a poor tent.
 fn draft(tent: Tent, edit rng: Rng) -> Puzzle? {
   claim if result is some(puzzle) { gives_no_pole_away(puzzle) and has_a_trapeze(puzzle.plan) }
+  claim if result is some(puzzle) { puzzle.plan.stock.size == tent.poles }
 
   var plan = Plan {
     columns: tent.columns,
