@@ -8,7 +8,7 @@
 ## Rules that must always hold
 1. The roof on every square is exactly the greatest height that any pole gives it, and never below the ground.
 2. Every plan that I'm dealt has exactly one solution, counting equal poles as interchangeable.
-3. A hint never rules out a square where that pole belongs, and uses only what's printed on the plan.
+3. A hint never rules out a square where that pole belongs, and uses only what's printed on the plan. Its reason is true, and the screen shows me the whole plan.
 4. I never have to guess: the hints alone lead to the solution.
 5. I win exactly when all of the given poles are up, the ring is clear, the trapeze has room and every measurement is met.
 6. I can't put a pole in the ring, put two on one square or use a pole that I wasn't given.
@@ -21,5 +21,5 @@
 - Hints come in a fixed order, simplest first, and cost nothing. There are none once the tent is up.
 - A hint's crosses are hidden while every pole of the picked height is up, unless a hint is showing. A pole on a square that a hint has ruled out turns red.
 - A pole replaces the one on its square. The only pole of its height moves when it's placed again, but one of a pair has to be taken down first.
-- A size and a number always give the same plan, and the top line shows both. Nothing is saved.
+- A size and a number always give the same plan, in every version, and the top line shows both. Nothing is saved.
 - In a window under 80 by 24, the game waits, and only q works.
