@@ -164,6 +164,20 @@ test "the crosses give way to the roof's heights once their pole is up" {
   expect ground_after("h>>>4 ")[1] == "1   ×   ×   × [ ·]  ×   ·"
 }
 
+test "a hint crosses out a square that has a pole on it, and says why" {
+  keys = ">>>>>2hhh"
+  expect prose_after(keys).contains("That rules out 1 square (✗) for ▲4")
+  expect ground_after(keys).join("").count("✗") == 1
+  expect prose_after(keys).contains("▲4 on f1 is too far away to hold up c1 (hint 3).")
+}
+
+test "once the hints run out, a pole that's in the wrong place is on a cross" {
+  // A ▲2 has the square of the ▲4, which is the only one of the 22 that's open to it.
+  keys = "4>>>2v>2hhhhhh\t"
+  expect prose_after(keys).contains("a square outside the ring that has no ×")
+  expect app_after(keys).in_hand == 4 and ground_after(keys).join("").count("×") == 21
+}
+
 test "a finished tent takes no hints" { expect app_after(winning_keys + "h").game.hints_shown == 0 }
 
 test "the hints run out" {
