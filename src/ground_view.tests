@@ -1,5 +1,5 @@
 // These tests read dealt plans back from the screen.
-import ./canvas { Pole }
+import ./canvas { Pole, Square }
 import ./generate { Tent }
 import ./plan { Plan }
 import ./screens { Player }
@@ -58,5 +58,49 @@ test "neither the cursor, a pole nor a pencil mark hides any of the plan" {
   for square in dealt.squares() {
     screen = player.press_on(square, "x ")
     expect screen.cursor() == square and screen.plan() == dealt
+  }
+}
+
+type OnSmallGround = Int where 0 <= it <= 5
+type Work = pole | next_pole | pencil_mark
+data Touch { column: OnSmallGround, row: OnSmallGround, work: Work }
+
+table keys_for(work: Work) -> Str {
+  :pole        => " "
+  :next_pole   => "\t "
+  :pencil_mark => "x"
+}
+
+// The other tests check the crosses on a bare plan, and this one that nothing can hide them.
+test "the hints show the same crosses, whatever the player has put on the plan" (
+  number: Int,
+  touches: List<Touch>,
+) {
+  set_time_limit(120s)
+  app = App.deal(:small, number)
+  var bare = Player.new(copy app), busy = Player.new(copy app)
+  for touch in touches.first_items(12) {
+    _ = busy.press_on(Square { column: touch.column, row: touch.row }, keys_for(touch.work))
+  }
+
+  // A finished tent takes no hints.
+  if busy.press("").message().starts_with("The tent is up!") { return }
+
+  for _ in 0..=app.game.puzzle.hints.size {
+    for key in ["h", "\t", "\t", "\t"] {
+      (expected, screen) = (bare.press(key), busy.press(key))
+      for square in screen.squares() { expect screen.cross_on(square) == expected.cross_on(square) }
+    }
+  }
+
+  // Each cross says why its square is out, if only for the pole that stands there.
+  for key in ["\t", "\t", "\t"] {
+    screen = busy.press(key)
+    for square in screen.squares().filter(square => screen.work_on(square).starts_with("▲")) {
+      remark = busy.press_on(square).remark()
+      is_about_hand = remark.starts_with("× ▲{screen.in_hand()} on {square.name()} ")
+      is_about_pole = remark.starts_with("× {screen.work_on(square)} on {square.name()} ")
+      expect is_about_pole or is_about_hand == screen.is_crossed(square)
+    }
   }
 }

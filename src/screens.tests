@@ -77,7 +77,12 @@ pub fn Screen.work_on(self, square: Square) -> Text {
   "{@text_at(2 + 2 * square.row, 3 + 4 * square.column, 2).trim()}"
 }
 
-pub fn Screen.is_crossed(self, square: Square) -> Bool { @work_on(square) is "×" | "✗" }
+// A hint's cross, wherever in the square it is.
+pub fn Screen.cross_on(self, square: Square) -> Char? {
+  (@upper(square) + @lower(square)).char_list().first_where(char => char is '×' | '✗')
+}
+
+pub fn Screen.is_crossed(self, square: Square) -> Bool { @cross_on(square) is not none }
 
 // The sign after a square's measurement.
 pub fn Screen.sign_on(self, square: Square) -> Char { @lower(square).char_list()[3] }
