@@ -20,6 +20,7 @@
 - The hardest step weighs one measurement in a small tent, two together in a medium one and three in a large one.
 - Hints come in a fixed order, simplest first, and cost nothing. There are none once the tent is up.
 - A hint's crosses are hidden while every pole of the picked height is up, unless a hint is showing. A pole on a square that a hint has ruled out turns red.
+- A cross on a square that has a pole is drawn below the pole, and is still about the picked one. With the cursor there, the remark is about the standing pole if that's ruled out too, and otherwise about the cross.
 - A pole replaces the one on its square. The only pole of its height moves when it's placed again, but one of a pair has to be taken down first.
 - A size and a number always give the same plan, in every version, and the top line shows both. Nothing is saved.
 - In a window under 80 by 24, the game waits, and only q works.

@@ -64,11 +64,10 @@ fn Model.expect_on(self, screen: Screen) {
   expect screen.in_hand() == @in_hand and screen.rack().count("△") == @poles.size
   for square in screen.squares() {
     roof = roof_over(@poles, square)
+    expect not (screen.is_crossed(square) and answer.has(Pole { square, height: @in_hand }))
     if @poles.first_where(pole => pole.square == square) is some(pole) {
       expect screen.work_on(square) == "▲{pole.height}"
-    } else if screen.is_crossed(square) {
-      expect not answer.has(Pole { square, height: @in_hand })
-    } else if screen.work_on(square) != "x" {
+    } else if not screen.is_crossed(square) and screen.work_on(square) != "x" {
       expect screen.work_on(square) == if roof == 0 { "·" } else { "{roof}" }
     }
   }

@@ -1,5 +1,5 @@
 // Draws the ground plan. The upper line of a square has the player's work, and the lower line has
-// what's printed on the plan.
+// what's printed on the plan, and any cross that a pole has left no room for.
 import extra/tui { Color, Frame, Style }
 import ./app { App, Cross }
 import ./canvas { Square, column_name, roof_height }
@@ -50,11 +50,21 @@ fn draw_square(edit frame: Frame, app: App, square: Square) {
 
   (work, work_style) = work_on(app, square)
   frame.put(left + 1, top, work, Style { ..work_style, background })
-  if app.plan().measurements.first_where(each => each.square == square) is some(measurement) {
+  printed = app.plan().measurements.first_where(each => each.square == square)
+  if printed is some(measurement) {
     (sign, color) = mark(measurement.fit(app.game.poles))
     paper = if is_cited(app, measurement) { paints.chalk } else { color }
     label = Style { color: paints.ink, background: paper, bold: true }
     frame.put(left + 1, top + 1, "{measurement.label()}{sign}", label)
+  }
+
+  // A pole has the cross's usual place, so that goes below it, or beside a measurement there.
+  if app.game.pole_on(square) is not none and app.cross_on(square) is some(cross) {
+    (sign, color) = chalked(cross)
+    frame.put(if printed is none { left + 2 } else { left }, top + 1, sign, Style {
+      color,
+      background,
+    })
   }
 
   if square == app.cursor {

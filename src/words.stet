@@ -92,9 +92,17 @@ fn outcome(hint: Hint, game: Game) -> Text {
   "That rules out {ruled_out} (✗) for ▲{hint.height}, and leaves {rest}."
 }
 
+// The pole in hand, unless the one under the cursor is itself ruled out, or has no cross below it.
+fn pole_in_question(app: App) -> Pole {
+  held = Pole { square: app.cursor, height: app.in_hand }
+  standing = app.game.pole_on(app.cursor) else return held
+  is_crossed = app.cross_on(app.cursor) is some(:fresh | :earlier)
+  if is_crossed and app.game.hint_against(standing) is none { held } else { standing }
+}
+
 // Says why the hints have ruled out the cursor's square, for the pole that's on it or in hand.
 pub fn about_cursor(app: App) -> Text {
-  pole = app.game.pole_on(app.cursor) else Pole { square: app.cursor, height: app.in_hand }
+  pole = pole_in_question(app)
   position = app.game.hint_against(pole) else return ""
   trouble = match app.game.puzzle.hints[position].reason {
     :too_tall(exceeded) => {
