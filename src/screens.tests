@@ -1,7 +1,8 @@
 // Plays the game with no terminal, and reads the screen as a player would. The reading is written
 // from what the screen looks like, and shares no function or constant with the drawing.
+import colors { ColorSupport }
 import extra/term_ui as ui
-import extra/tui { Frame }
+import extra/tui { Frame, Run }
 import ./app { App }
 import ./canvas { Height, Square }
 import ./plan { Kind, Measurement, Plan }
@@ -38,6 +39,21 @@ pub fn Player.press_on(edit self, square: Square, keys: Str = "") -> Screen {
   across = if east < 0 { "<".repeat(-east) } else { ">".repeat(east) }
   down = if south < 0 { "^".repeat(-south) } else { "v".repeat(south) }
   @press(across + down + keys)
+}
+
+// The text that a terminal with these colors would paint in the color of its background. The canvas
+// is meant to be solid, so it doesn't count.
+pub fn Player.invisible_text(edit self, palette: ColorSupport) -> List<Text> {
+  var display = tui.Display.new(tui.Modes { palette }), terminal = tui.Pane.new(80, 24, 0)
+  _ = terminal.push(display.draw(render(edit @session, edit @app)))
+  runs = terminal.frame(0).runs().flat_map(line => copy line)
+  runs.filter(run => is_invisible(run)).map(run => "{run.text.trim()}")
+}
+
+fn is_invisible(run: Run) -> Bool {
+  run.style.color is not :usual
+    and run.style.color == run.style.background
+    and run.text.char_list().any(char => char is not ' ' | '█' | '▒')
 }
 
 pub type Screen { lines: List<List<Char>> }

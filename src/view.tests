@@ -1,5 +1,5 @@
 // A Session runs the view with no terminal.
-import ./screens { press, render }
+import ./screens { Player, press, render }
 import ./sketches { at, poles_at, sample_puzzle }
 
 // Types the keys into a game of the sample puzzle, and returns the state and the screen.
@@ -113,6 +113,12 @@ test "a pole turns red once a hint has ruled out its square, and not before" {
   expect styled_after("4>2", style => style.color == paints.alarm).is_empty()
   expect styled_after("4>2h", style => style.color == paints.alarm) == ["▲4"]
   expect styled_after(">>>4hhhhhh", style => style.color == paints.alarm).is_empty()
+}
+
+test "a cross shows under the cursor on a terminal that has 16 colors" {
+  var player = Player.new(App.new(sample_puzzle()))
+  expect player.press("hh\t").work_on(at("a1")) == "×"
+  expect player.invisible_text(:ansi16) == []
 }
 
 test "the measurements that a hint cites are lit up while it shows" {
