@@ -41,6 +41,17 @@ pub fn Player.press_on(edit self, square: Square, keys: Str = "") -> Screen {
   @press(across + down + keys)
 }
 
+// Waits until the side view has caught up with the poles.
+pub fn Player.wait(edit self) -> Screen {
+  _ = @press("")
+  while @session.next_timeout() is some(time) {
+    @session.advance(time)
+    _ = @press("")
+  }
+
+  @press("")
+}
+
 // The text that a terminal with these colors would paint in the color of its background. The canvas
 // is meant to be solid, so it doesn't count.
 pub fn Player.invisible_text(edit self, palette: ColorSupport) -> List<Text> {

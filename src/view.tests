@@ -121,6 +121,29 @@ test "a cross shows under the cursor on a terminal that has 16 colors" {
   expect player.invisible_text(:ansi16) == []
 }
 
+test "nothing is drawn in the color of its background" (choices: List<u8>, starts_won: Bool) {
+  set_time_limit(120s)
+  keys = "<>^v\t 24xh".char_list()
+  var player = Player.new(App.new(sample_puzzle()))
+  _ = player.press(if starts_won { winning_keys } else { "" })
+  for choice in choices.first_items(20) {
+    _ = player.press("{keys[choice % keys.size]}")
+    _ = player.wait()
+    expect player.invisible_text(:ansi16) == [] and player.invisible_text(:ansi256) == []
+  }
+}
+
+test "nor is it as a tent of any size goes up, under a sky that turns to dawn" {
+  set_time_limit(120s)
+  app = App.deal(each(Tent.all), each(1..=3))
+  var player = Player.new(copy app)
+  for pole in app.game.puzzle.answer {
+    _ = player.press_on(pole.square, "{pole.height}")
+    _ = player.wait()
+    expect player.invisible_text(:ansi16) == [] and player.invisible_text(:ansi256) == []
+  }
+}
+
 test "the measurements that a hint cites are lit up while it shows" {
   expect styled_after("hhh", style => style.background == paints.chalk) == ["=3"]
   expect styled_after("hhhh", style => style.background == paints.chalk) == ["=1", "=1"]
