@@ -19,7 +19,7 @@ type Rgb = (Int, Int, Int)
 const night_zenith: Rgb = (8, 10, 34)
 const night_horizon: Rgb = (30, 30, 78)
 const dawn_zenith: Rgb = (70, 120, 200)
-const dawn_horizon: Rgb = (255, 180, 110)
+const dawn_horizon: Rgb = (215, 170, 90)  // In 16 colors, this is neither stripe's.
 
 // `west` is the screen column where the tent's ground begins, and `dawn` is a percentage.
 data Scene { app: read App, west: Int, dawn: Int }
