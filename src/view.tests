@@ -52,6 +52,11 @@ test "Space places the pole in hand or takes one down, and Tab picks another" {
   expect app_after("2\t ").in_hand == 2
 }
 
+test "Backspace takes a pole down on a terminal that sends it as Ctrl-H" {
+  app = app_after("4\x08")
+  expect app.game.poles.is_empty() and app.game.hints_shown == 0
+}
+
 test "the rack shows which poles are up, and which is in hand" {
   expect screen_after("").contains("Poles [▲4] ▲2 ▲2 ")
   expect screen_after("4>2").contains("Poles  △4 [▲2 △2]")
