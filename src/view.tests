@@ -57,6 +57,15 @@ test "Backspace takes a pole down on a terminal that sends it as Ctrl-H" {
   expect app.game.poles.is_empty() and app.game.hints_shown == 0
 }
 
+test "a key does the same, whichever way the terminal sends it" {
+  (usual, other) =
+    each(("^", "\x1bOA"), ("v", "\x1bOB"), (">", "\x1bOC"), ("<", "\x1bOD"), ("\x7f", "\x08"))
+
+  start = ">v4"
+  expect screen_after(start + usual) != screen_after(start)
+  expect screen_after(start + other) == screen_after(start + usual)
+}
+
 test "the rack shows which poles are up, and which is in hand" {
   expect screen_after("").contains("Poles [▲4] ▲2 ▲2 ")
   expect screen_after("4>2").contains("Poles  △4 [▲2 △2]")
