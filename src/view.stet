@@ -100,6 +100,7 @@ fn handle_keys(edit app: App) {
   if ui.is_pressed(:tab, mods: :shift) { app.pick_next(-1) }
   if ui.is_pressed(:char(' ')) or ui.is_pressed(:enter) { app.place_or_take_down() }
   if ui.is_pressed(:backspace) or ui.is_pressed(:delete) { app.take_down() }
+  if ui.is_pressed(:char('h'), mods: :ctrl) { app.take_down() }  // some terminals' Backspace
   if ui.is_pressed(:char('x')) { app.toggle_pencil_mark() }
   if ui.is_pressed(:char('h')) { app.ask_for_hint() }
   if ui.is_pressed(:char('n')) { app.dialog = :new_plan }
