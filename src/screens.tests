@@ -145,6 +145,13 @@ pub fn Screen.plan(self) -> Plan {
   }
 }
 
+// What the side view has above the letter of one of the plan's columns, from the grass up.
+pub fn Screen.side_of(self, column: Int) -> List<Char> {
+  letter = "abcdefghi".char_list()[column]
+  at = 40 + (@lines[15][40..].find(letter) else panic("the side view names each column"))
+  List.filled_by(13, level => @lines[13 - level][at])
+}
+
 // The poles, and how much of the plan is met.
 pub fn Screen.rack(self) -> Text { @line(17) }
 

@@ -52,6 +52,12 @@ test "Space places the pole in hand or takes one down, and Tab picks another" {
   expect app_after("2\t ").in_hand == 2
 }
 
+test "Tab steps along the rack, and Shift-Tab steps back" {
+  var player = Player.new(App.deal(:small, 1))
+  expect ["\t", "\t", "\t"].map(key => player.press(key).in_hand()) == [4, 3, 6]
+  expect ["\x1b[Z", "\x1b[Z", "\x1b[Z"].map(key => player.press(key).in_hand()) == [3, 4, 6]
+}
+
 test "Backspace takes a pole down on a terminal that sends it as Ctrl-H" {
   app = app_after("4\x08")
   expect app.game.poles.is_empty() and app.game.hints_shown == 0
