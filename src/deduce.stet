@@ -46,14 +46,20 @@ pub fn deduce(plan: Plan, depth: Size) -> Deduction {
   }
 
   claim are_justified(plan, result.hints)
+  claim terminates
 
   var hints = List<Hint>(), spots = all_spots(plan)
   while next_hint(plan, spots, depth) is some(hint) {
+    decreases spots.size
     invariant every poles: List<Pole> {
       if solves(plan, poles) { are_among(poles, spots) and are_spared(poles, hints) }
     }
 
     invariant are_left_by(plan, hints, spots) and are_justified(plan, hints)
+
+    // Each hint takes a spot away, so the hints come to an end.
+    prove spots.has(Pole { square: hint.squares[0], height: hint.height })
+    proof counts_fewer(spots, spot => not hint.rules_out(spot), _ => true)
 
     spots.retain(spot => not hint.rules_out(spot))
     hints.push(hint)
@@ -130,6 +136,7 @@ fn is_too_tall(plan: Plan, pole: Pole) -> Bool {
 }
 
 fn too_tall_hint(plan: Plan, spots: [Pole], height: Height) -> Hint {
+  require spots.any(spot => spot.height == height and is_too_tall(plan, spot))
   claim every poles: List<Pole> {
     if solves(plan, poles) { is_spared(poles, result) }
   }
@@ -166,8 +173,9 @@ fn idle_spots(height: Height, needs: [Measurement], spots: [Pole]) -> List<Pole>
   spots.filter(spot => spot.height == height and not holds_any(spot, needs))
 }
 
-// Returns the hint that the poles of this height are all taken up by the needs, if they are. It
-// trusts nothing about its arguments, so the search that proposes them needs no proof.
+// Returns the hint that the poles of this height are all taken up by the needs, if they are and
+// that's news. It trusts nothing about its arguments, so the search that proposes them needs no
+// proof.
 fn needed_hint(plan: Plan, spots: [Pole], needs: [Measurement], height: Height) -> Hint? {
   claim if result is some(hint) {
     every poles: List<Pole> {
@@ -207,6 +215,7 @@ fn needed_hint(plan: Plan, spots: [Pole], needs: [Measurement], height: Height) 
   }
 
   squares = idle_spots(height, needs, spots).map(spot => spot.square)
+  if squares.is_empty() { return none }
   Hint { height, squares, reason: :needed(needs, reaching) }
 }
 

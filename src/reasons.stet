@@ -30,9 +30,11 @@ pub spec fn is_open(plan: Plan, earlier: [Hint], pole: Pole) -> Bool {
     }
 }
 
-// It crosses out no square that was already out.
+// It crosses out some square, and none that was already out.
 spec fn is_news(plan: Plan, earlier: [Hint], hint: Hint) -> Bool {
-  every square in hint.squares { is_open(plan, earlier, Pole { square, height: hint.height }) }
+  not hint.squares.is_empty() and every square in hint.squares {
+    is_open(plan, earlier, Pole { square, height: hint.height })
+  }
 }
 
 // The cited roof heights are on the plan. From each crossed square the pole would break one of
