@@ -107,6 +107,12 @@ pub fn App.ask_for_hint(edit self) {
       and @in_hand == hint.height
   }
 
+  // Otherwise it gives none, and says so if that's because they've run out.
+  claim if (old @game).is_won() { @game.hints_shown == (old @game).hints_shown }
+  claim if not (old @game).is_won() and next is none {
+    @message is :out_of_hints and @game.has_shown_every_hint()
+  }
+
   if @game.is_won() { return }
   hint = @game.take_hint() else {
     @message = :out_of_hints
@@ -119,7 +125,7 @@ pub fn App.ask_for_hint(edit self) {
 
 // Crosses hide the roof's heights, so they're put away once there's no pole in hand to place.
 fn App.shows_crosses(self) -> Bool {
-  claim if @game.spare(@in_hand) > 0 or @message is :hint(_) { result }
+  claim if @game.spare(@in_hand) > 0 or @message is :hint(_) | :out_of_hints { result }
 
   @game.spare(@in_hand) > 0 or @message is :hint(_) | :out_of_hints
 }
@@ -136,8 +142,11 @@ pub fn App.cross_on(self, square: Square) -> Cross? {
     }
   }
 
-  // Once the hints have run out, there's one on every other square where it could be put.
-  claim if @game.has_shown_every_hint() and @game.spare(@in_hand) > 0 {
+  // Once the hints have run out, there's one on every other square where it could be put. While the
+  // foreman tells the player to go by them, that's so even if the pole is already up.
+  spec is_to_be_placed = @game.spare(@in_hand) > 0
+    or (@message is :out_of_hints and @game.puzzle.plan.stock.has(@in_hand))
+  claim if @game.has_shown_every_hint() and is_to_be_placed {
     result is some(:fresh | :earlier)
       or @game.puzzle.answer.has(held)
       or not @game.puzzle.plan.allows_pole_on(square)
