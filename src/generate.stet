@@ -21,7 +21,8 @@ table wagon(tent: Tent) -> List<Height> {
 
 const min_headroom = 3
 
-// The same tent and number always give the same puzzle.
+// The same tent and number always give the same puzzle. So draw only with the calls whose results
+// `stet doc random` promises to keep from one release to the next.
 pub fn generate(tent: Tent, number: Int) -> Puzzle {
   claim gives_no_pole_away(result) and has_a_trapeze(result.plan)
   claim result.plan.measurements.count(each => each.kind is :roof) <= 2 * result.plan.stock.size
@@ -90,8 +91,8 @@ fn draft(tent: Tent, edit rng: Rng) -> Puzzle? {
 // A square block, with at least one square between it and each edge.
 fn choose_ring(tent: Tent, edit rng: Rng) -> List<Square> {
   width = tent.ring_width
-  west = rng.between(1, tent.columns - width - 1)
-  north = rng.between(1, tent.rows - width - 1)
+  west = 1 + rng.below(tent.columns - width - 1)
+  north = 1 + rng.below(tent.rows - width - 1)
   List.filled_by(width * width, i => Square { column: west + i % width, row: north + i / width })
 }
 
