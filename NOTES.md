@@ -4,6 +4,7 @@
 - **How far away is a diagonal neighbour?** The spec says "each square away". Here distance is counted along rows and columns, so a diagonal neighbour is two squares away.
 - **What is "room for the trapeze"?** Here the trapeze spans the ring, and the plan prints the least height that the roof must have over each of its squares.
 - **What counts as a printed measurement, for a hint?** Here it's all that the plan prints: the roof heights, the trapeze's height, the ring and the list of poles. A hint never looks at the answer, or at the poles that the player has placed.
+- **Should Esc and a key within 50 ms be two keys?** Here they're read as Alt and that key, which does nothing, so keys that are typed ahead can leave a dialog open. As two keys, Alt-q would quit, and Alt-4 would place a pole.
 
 ## Rules that must always hold
 1. The roof on every square is exactly the greatest height that any pole gives it, and never below the ground.
@@ -19,7 +20,7 @@
 - The trapeze needs a height of at least 3.
 - The hardest step weighs one measurement in a small tent, two together in a medium one and three in a large one.
 - Hints come in a fixed order, simplest first, and cost nothing. There are none once the tent is up.
-- A hint's crosses are hidden while every pole of the picked height is up, unless a hint is showing. A pole on a square that a hint has ruled out turns red.
+- A hint's crosses are hidden while every pole of the picked height is up, unless the answer to h is showing. A pole on a square that a hint has ruled out turns red.
 - A cross on a square that has a pole is drawn below the pole, and is still about the picked one. With the cursor there, the remark is about the standing pole if that's ruled out too, and otherwise about the cross.
 - A pole replaces the one on its square. The only pole of its height moves when it's placed again, but one of a pair has to be taken down first.
 - A size and a number always give the same plan, in every version, and the top line shows both. Nothing is saved.

@@ -26,9 +26,9 @@ The proofs are about the game's state. They stop where it's turned into characte
 
 - **The roof.** Its height on a square is exactly the greatest that any pole gives it, and never below the ground.
 - **The plans.** No plan that's dealt has a second solution, counting equal poles as interchangeable, and no pole of its solution is on a measured square. It has a trapeze, which is over the ring and needs a height of at least 3.
-- **The hints.** A hint never rules out a pole's square in any solution. Hints are worked out by a function that's given the plan, and no answer or placed poles.
+- **The hints.** A hint never rules out a pole's square in any solution. Each one rules out some new square, and working them out always ends. Hints are worked out by a function that's given the plan, and no answer or placed poles.
 - **Their reasons.** The measurements that a hint cites are on the plan, and the poles that it cites are just those that can still reach them. From each square that it crosses out, the pole would lift the roof above a cited height, or would hold up none of the cited measurements when they need every cited pole. src/reasons.stet says this in full.
-- **The crosses.** Until the tent is up, each request takes the next hint. While the picked pole is still to be placed, the squares that get a hint's cross for it are just those that the hints taken so far rule out. After the last hint, that's every square outside the ring but those where a pole of its height belongs.
+- **The crosses.** Until the tent is up, each request takes the next hint, or says that they've run out. While that answer is showing, or the picked pole is still to be placed, the squares that get a hint's cross for it are just those that the hints taken so far rule out. After the last hint, that's every square outside the ring but those where a pole of its height belongs.
 - **Placing a pole.** No pole gets into the ring or onto another's square, and only the given poles are used. A pole goes up exactly when its square is on the ground and outside the ring, and it's spare, the only one of its height or already there. No other goes up, and none comes down but the one that it replaces and, if it moves, itself. A refusal changes nothing, and its reason is true.
 - **Winning.** The game counts as won exactly when the given poles are all up, the ring is clear, the trapeze has room and every measurement is met.
 
@@ -44,7 +44,9 @@ The search for measurements to weigh together has no proof, so each group that i
 - That the generator finds a plan, of the right difficulty and with no roof height to spare. A large one usually takes a fraction of a second, and the slowest of 400 took under two.
 - That a size and a number give the same plan in every version. src/golden/plans.txt holds 41 of them.
 - That the screen shows the whole plan. The tests read dealt plans back from it, and win by the crosses that they see there.
-- The hints' sentences. The tests check each distance, square, pole and count in them against the plan on the screen, and that each hint crosses something out.
+- That no pole or pencil mark hides a hint's cross, and that no text has the color of its background, in 16 colors or 256.
+- That the side view of a finished tent has the heights of its poles and its roof.
+- The hints' sentences. The tests check each distance, square, pole and count in them against the plan on the screen.
 - The keys, the order of the hints and all else that's drawn. After generated keys, the poles, roof heights, signs and win on the screen are compared with a plain model.
 
 The tests also compare plans and hints with a separate solver that tries every arrangement, and play a large tent to the end in the built program.

@@ -9,7 +9,7 @@ pub type Puzzle {
   pub readonly hints: List<Hint>,
   pub readonly answer: List<Pole>,
 }
-  // The hints and the win can't depend on anything that the screen has no place for.
+  // The screen has a place for every square and measurement that the hints and the win depend on.
   claim is_printable(@plan)
   // There's a solution, and any other is the same but for the order of its poles. A pole is just a
   // height on a square, so swapping equal poles makes no new solution.
