@@ -1,10 +1,7 @@
 # Notes
 
 ## Open questions
-- **How far away is a diagonal neighbour?** The spec says "each square away". Here distance is counted along rows and columns, so a diagonal neighbour is two squares away.
-- **What is "room for the trapeze"?** Here the trapeze spans the ring, and the plan prints the least height that the roof must have over each of its squares.
-- **What counts as a printed measurement, for a hint?** Here it's all that the plan prints: the roof heights, the trapeze's height, the ring and the list of poles. A hint never looks at the answer, or at the poles that the player has placed.
-- **Should Esc and a key within 50 ms be two keys?** Here they're read as Alt and that key, which does nothing, so keys that are typed ahead can leave a dialog open. As two keys, Alt-q would quit, and Alt-4 would place a pole.
+- **May a window where I haven't played start a plan again?** Such a window never overwrites one where I did play, but n, a and y ask for the wipe outright. Here it wipes the plan, whichever window saved it.
 
 ## Rules that must always hold
 1. The roof on every square is exactly the greatest height that any pole gives it, and never below the ground.
@@ -13,8 +10,15 @@
 4. I never have to guess: the hints alone lead to the solution.
 5. I win exactly when all of the given poles are up, the ring is clear, the trapeze has room and every measurement is met.
 6. I can't put a pole in the ring, put two on one square or use a pole that I wasn't given.
+7. Undo gives me exactly the poles and marks that I had before a move, and redo exactly those after it.
+8. I come back to exactly the work that I left, whatever I did on other plans.
+9. No saved work, however damaged, crashes the game or gives me a position that I couldn't reach by playing.
 
 ## Other rules
+- Distance is counted along rows and columns, so a diagonal neighbour is two squares away.
+- The trapeze spans the ring, and the plan prints the least height that the roof must have over each of its squares.
+- A hint may use all that the plan prints: the roof heights, the trapeze's height, the ring and the list of poles. It never looks at the answer, or at the poles that I've placed.
+- Esc and a key within 50 ms are read as Alt and that key, which does nothing.
 - A plan prints at most two roof heights for each pole, and none that its hints could do without.
 - A pole may be put on a measured square, but no dealt plan has one there in its solution.
 - The trapeze needs a height of at least 3.
@@ -23,5 +27,27 @@
 - A hint's crosses are hidden while every pole of the picked height is up, unless the answer to h is showing. A pole on a square that a hint has ruled out turns red.
 - A cross on a square that has a pole is drawn below the pole, and is still about the picked one. With the cursor there, the remark is about the standing pole if that's ruled out too, and otherwise about the cross.
 - A pole replaces the one on its square. The only pole of its height moves when it's placed again, but one of a pair has to be taken down first.
-- A size and a number always give the same plan, in every version, and the top line shows both. Nothing is saved.
+- A size and a number always give the same plan, in every version, and the top line shows both.
 - In a window under 80 by 24, the game waits, and only q works.
+
+### Undo
+- A move is a key that changes the poles or pencil marks. Refusals, hints, placing a pole where it already stands and c on an empty ground aren't moves.
+- u undoes the last move, whole, as far back as the plan's start, and r redoes it. Only a new move ends what could be redone.
+- Both put the cursor on that move's square, and pick the pole that it placed, took down or marked. c is one move, and neither it nor undoing or redoing it changes the cursor or the picked pole.
+- Hints that I've taken stay taken. Undoing the winning move leaves the tent unfinished.
+- With no move to undo or redo, the game says "Nothing to undo." or "Nothing to redo." until the next key, unless the tent is up.
+
+### Saving
+- Each size and number keeps its own poles, pencil marks, hints taken, cursor, picked pole, and all that can be undone and redone.
+- To play a plan is to move, undo, redo or take a hint. It's saved each time, and on leaving. A plan that I never played isn't saved.
+- Work goes in the folder that BIGTOP_SAVES names or, if that's unset or empty, in .local/state/bigtop under my home folder. The folder is made when needed, and nothing is written elsewhere.
+- If saving fails, play goes on, and the top line shows "Not saved" until a save succeeds. The window holds on to that work, even if I go to another plan, and tries again at each save and on leaving.
+- On the same plan in two windows, the last save wins, whole, and leaving a window where I played is a save. Where I haven't played since I opened the plan, leaving saves the cursor and the picked pole, unless a window where I did play has saved or wiped it since.
+
+### Coming back
+- A plan with saved work opens as I left it, and says "Welcome back." until I play, unless its tent is up.
+- A size and a number open that plan, even a finished one. A size alone opens the unfinished plan of that size that I played last, and no arguments that of any size. If there's none, a new plan is dealt.
+- "Played last" goes by the computer's clock. Opening a plan, or leaving it, doesn't count as playing it.
+- In the box that n opens, s, m and l deal a plan with no saved work, and 1 to 5 open the other unfinished plans, last played first.
+- There, a asks whether to start the present plan again. Then y wipes all its work, as if I had never played it, and Esc goes back to the game.
+- Saved work that's cut short, garbled or impossible for its plan is never loaded, even in part, and that plan is passed over in the list and when I give no number. Opened by number, it starts afresh and says that its work couldn't be read. The damaged file stays until I play that plan or start it again.
