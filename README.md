@@ -16,6 +16,7 @@ It needs a UTF-8 terminal of at least 80 by 24. Color helps, but isn't needed.
 | Space, Enter | Put up the picked pole, or take down the one that's there |
 | Backspace, Delete | Take a pole down |
 | x | Mark a square as wrong for the picked pole, or rub the mark out |
+| u, r | Undo the last move, or redo it. Hints stay taken |
 | h | Take a hint. Move onto one of its crosses to see why that square is out |
 | n | Start a new plan, of any size |
 | ? | Show the rules |

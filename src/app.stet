@@ -1,14 +1,20 @@
 // The state of the interface, and what the player can do to it.
 import ./canvas { Height, Pole, Square }
 import ./deduce { Hint, heights_in }
-import ./game { Game, Refusal }
+import ./game { Game, Move, Refusal }
 import ./generate { Tent, generate }
 import ./plan { Plan, solves }
 import ./puzzle { Puzzle }
 import ./skyline
 
 // What the foreman says, under the plan.
-pub type Message = welcome | refused(Refusal, Height) | hint(Hint) | out_of_hints
+pub type Message =
+  | welcome
+  | refused(Refusal, Height)
+  | nothing_to_undo
+  | nothing_to_redo
+  | hint(Hint)
+  | out_of_hints
 
 // A box over the game, which takes every key while it's open.
 pub type Dialog = new_plan | rules
@@ -24,8 +30,6 @@ pub data App {
   in_hand: Height,
   message: Message = :welcome,
   dialog: Dialog? = none,
-  // The player's own notes of where a pole can't go. They may be wrong, and nothing relies on them.
-  pencil_marks: List<Pole> = [],
   // What the side view shows now, which lags behind the poles.
   outline: List<Int>,
 }
@@ -65,7 +69,7 @@ pub fn App.pick_next(edit self, step: Int) {
 }
 
 pub fn App.place(edit self, height: Height) {
-  @game.place(Pole { square: @cursor, height }) catch refusal {
+  _ = @game.make(:place(Pole { square: @cursor, height })) catch refusal {
     @message = :refused(refusal, height)
     return
   }
@@ -76,8 +80,11 @@ pub fn App.place(edit self, height: Height) {
 
 // The pole that comes down is then in hand.
 pub fn App.take_down(edit self) {
-  if @game.pole_on(@cursor) is some(pole) { @in_hand = pole.height }
-  @game.take_down(@cursor)
+  if @game.pole_on(@cursor) is some(pole) {
+    @in_hand = pole.height
+    @make(:take_down(pole))
+  }
+
   @forget_refusal()
 }
 
@@ -86,14 +93,30 @@ pub fn App.place_or_take_down(edit self) {
 }
 
 pub fn App.toggle_pencil_mark(edit self) {
-  mark = Pole { square: @cursor, height: @in_hand }
-  if @pencil_marks.find(mark) is some(at) {
-    @pencil_marks.remove(at)
-  } else {
-    @pencil_marks.push(mark)
+  @make(:mark(Pole { square: @cursor, height: @in_hand }))
+  @forget_refusal()
+}
+
+// For the moves that are never refused.
+fn App.make(edit self, move: Move) {
+  _ = @game.make(move) catch _ { panic("only placing a pole is refused") }
+}
+
+pub fn App.undo(edit self) {
+  if @game.undo() is some(move) { @point_at(move) } else { @message = :nothing_to_undo }
+}
+
+pub fn App.redo(edit self) {
+  if @game.redo() is some(move) { @point_at(move) } else { @message = :nothing_to_redo }
+}
+
+fn App.point_at(edit self, move: Move) {
+  match move {
+    :place(pole) | :take_down(pole) | :mark(pole) =>
+      (@cursor, @in_hand) = (pole.square, pole.height)
   }
 
-  @forget_refusal()
+  @message = :welcome
 }
 
 // The plan shows what's ruled out for the pole in hand, so this picks up the pole that it's about.
@@ -157,7 +180,7 @@ pub fn App.cross_on(self, square: Square) -> Cross? {
     return if @message is :hint(hint) and hint.rules_out(pole) { :fresh } else { :earlier }
   }
 
-  if @pencil_marks.has(pole) and not @game.is_won() { return :pencilled }
+  if @game.pencil_marks.has(pole) and not @game.is_won() { return :pencilled }
   none
 }
 
@@ -168,5 +191,5 @@ pub fn App.move_canvas(edit self) {
 }
 
 fn App.forget_refusal(edit self) {
-  if @message is :refused(_, _) { @message = :welcome }
+  if @message is :refused(_, _) | :nothing_to_undo | :nothing_to_redo { @message = :welcome }
 }

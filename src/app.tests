@@ -9,10 +9,20 @@ const squares = ["a1", "b1", "c2", "d1", "b3", "f3"]
 
 type Which = Int where 0 <= it < squares.size
 type Digit = Int where 2 <= it <= 4
-type Key = digit(Digit) | space | backspace | tab | mark | hint
+type Key = digit(Digit) | space | backspace | tab | mark | hint | undo | redo
 data Step { square: Which, key: Key }
 
-data Model { poles: List<Pole>, in_hand: Height = 4 }
+// All that there was after a move, and the pole that the move was about.
+data Snapshot { poles: List<Pole> = [], marks: List<Pole> = [], about: Pole? = none }
+
+data Model {
+  poles: List<Pole>,
+  marks: List<Pole> = [],
+  cursor: Square = at("a1"),
+  in_hand: Height = 4,
+  timeline: List<Snapshot> = [Snapshot {}],
+  now: Int = 0,
+}
 
 const stock: List<Height> = [4, 2, 2]
 
@@ -33,18 +43,50 @@ fn Model.take_down(edit self, square: Square) {
   @poles.remove(at_square)
 }
 
+fn Model.toggle_mark(edit self, mark: Pole) {
+  if @marks.has(mark) { @marks.retain(other => other != mark) } else { @marks.push(mark) }
+}
+
+// It was a move if the poles or the marks have changed.
+fn Model.note_any_move(edit self, about: Pole?) {
+  last = @timeline[@now]
+  if Set.of(last.poles) == Set.of(@poles) and Set.of(last.marks) == Set.of(@marks) { return }
+  @now += 1
+  @timeline.truncate(@now)
+  @timeline.push(Snapshot { poles: @poles, marks: @marks, about })
+}
+
+fn Model.travel(edit self, screen: Screen, by: Int, excuse: Str) {
+  snapshot = @timeline.get(@now + by) else {
+    expect screen.message() == excuse or screen.message().starts_with("The tent is up!")
+    return
+  }
+
+  expect not screen.message().starts_with("Nothing")
+  (@poles, @marks) = (snapshot.poles, snapshot.marks)
+  if @timeline[max(@now, @now + by)].about is some(pole) {
+    (@cursor, @in_hand) = (pole.square, pole.height)
+  }
+
+  @now += by
+}
+
 // Presses the key in the game and in the model.
 fn Model.take_step(edit self, edit player: Player, square: Square, key: Key) -> Screen {
   screen = player.press_on(square, typed(key))
+  @cursor = square
   match key {
     :digit(height) => @place(Pole { square, height })
     :space if @poles.all(pole => pole.square != square) => @place(Pole { square, height: @in_hand })
     :space | :backspace => @take_down(square)
     :tab => @in_hand = if @in_hand == 4 { 2 } else { 4 }
-    :mark => {}
+    :mark => @toggle_mark(Pole { square, height: @in_hand })
+    :undo => @travel(screen, -1, "Nothing to undo.")
+    :redo => @travel(screen, 1, "Nothing to redo.")
     :hint => @in_hand = screen.in_hand()  // words.tests checks which pole a hint picks.
   }
 
+  @note_any_move(Pole { square, height: @in_hand })
   screen
 }
 
@@ -56,13 +98,20 @@ fn typed(key: Key) -> Text {
     :tab => "\t"
     :mark => "x"
     :hint => "h"
+    :undo => "u"
+    :redo => "r"
   }
 }
 
 fn Model.expect_on(self, screen: Screen) {
   answer = poles_at("4d1 2b3 2f3")
   expect screen.in_hand() == @in_hand and screen.rack().count("△") == @poles.size
+  expect screen.cursor() == @cursor
+  is_won = answer.all(pole => @poles.has(pole))
   for square in screen.squares() {
+    is_marked = @marks.has(Pole { square, height: @in_hand })
+    expect screen.is_pencilled(square)
+      == (is_marked and not is_won and not screen.is_crossed(square))
     roof = roof_over(@poles, square)
     expect not (screen.is_crossed(square) and answer.has(Pole { square, height: @in_hand }))
     if @poles.first_where(pole => pole.square == square) is some(pole) {
@@ -82,7 +131,7 @@ fn Model.expect_on(self, screen: Screen) {
 
   trapeze = if has_room { "has room" } else { "needs room" }
   expect screen.rack().ends_with("Roof {roofs_met} of 8   Trapeze {trapeze}")
-  expect screen.message().starts_with("The tent is up!") == answer.all(pole => @poles.has(pole))
+  expect screen.message().starts_with("The tent is up!") == is_won
 }
 
 test "the screen agrees with a plain model after any keys" (steps: List<Step>, starts_won: Bool) {
@@ -94,4 +143,45 @@ test "the screen agrees with a plain model after any keys" (steps: List<Step>, s
   for step in steps.first_items(40) {
     model.expect_on(model.take_step(edit player, at(squares[step.square]), step.key))
   }
+}
+
+test "any moves can be undone to the start, and then redone" (steps: List<Step>) {
+  set_time_limit(120s)
+  var player = Player.new(App.new(sample_puzzle())), model = Model { poles: [] }
+  for step in steps.first_items(15) {
+    _ = model.take_step(edit player, at(squares[step.square]), step.key)
+  }
+
+  for key in [Key.undo, Key.redo] {
+    for _ in 0..model.timeline.size { model.expect_on(model.take_step(edit player, at("f4"), key)) }
+  }
+}
+
+test "u takes back a pole that moved and the one that it replaced, as one move" {
+  var player = Player.new(App.deal(:small, 1))
+  expect player.press("6>46").poles() == "6b1"
+  undone = player.press_on(at("f6"), "u")
+  expect undone.poles() == "6a1 4b1" and undone.cursor() == at("b1") and undone.in_hand() == 6
+  expect player.press("r").poles() == "6b1"
+  start = player.press("uuu")
+  expect start.poles() == "" and start.cursor() == at("a1")
+  expect player.press("u").message() == "Nothing to undo."
+  expect player.press(">").message().starts_with("Place every pole")
+}
+
+test "only a new move ends what could be redone, and hints stay taken" {
+  var player = Player.new(App.deal(:small, 1))
+  _ = player.press("4u9")
+  _ = player.press_on(at("c2"), "6")
+  expect player.press_on(at("f6"), "\x7fh").message().starts_with("Hint 1:")
+  expect player.press("r").poles() == "4a1"
+  _ = player.press("u")
+  expect player.press_on(at("f1"), "xr").message() == "Nothing to redo."
+  expect player.press("h").message().starts_with("Hint 2:")
+}
+
+test "placing a pole where it stands is no move" {
+  var player = Player.new(App.new(sample_puzzle()))
+  expect player.press("2>2>4u<<2r").poles() == "2a1 2b1 4c1"
+  expect player.press("4uuu").poles() == ""
 }

@@ -4,10 +4,21 @@ import ./deduce { Hint }
 import ./plan { count_of, is_pitched_on, solves }
 import ./puzzle { Puzzle }
 
+// A change to the poles or the pencil marks. `mark` rubs the mark out if it's already there.
+pub type Move = place(Pole) | take_down(Pole) | mark(Pole)
+
+// A move, with the poles that undoing or redoing it brings back.
+data Step { move: Move, poles: List<Pole> }
+
 pub type Game {
   pub readonly puzzle: Puzzle,
   pub readonly poles: List<Pole> = [],
+  // The player's own notes of where a pole can't go. They may be wrong, and nothing relies on them.
+  pub readonly pencil_marks: Set<Pole> = Set(),
   pub readonly hints_shown: Size = 0,
+  // The next step to undo or redo is the last of each.
+  done: List<Step> = [],
+  undone: List<Step> = [],
 }
   claim @hints_shown <= @puzzle.hints.size
   // No pole is in the ring or off the ground, and no two are on one square.
@@ -41,9 +52,51 @@ pub fn Game.spare(self, height: Height) -> Int {
   count_of(@puzzle.plan.stock, height) - @poles.count(pole => pole.height == height)
 }
 
+// Returns false if that would change nothing, or if the plan has no such mark. It's then no move.
+pub fn Game.make(edit self, move: Move) -> Bool {
+  before = @poles
+  match move {
+    :place(pole) => {
+      if @poles.has(pole) { return false }
+      @place(pole)
+    }
+    :take_down(pole) => {
+      if not @poles.has(pole) { return false }
+      @take_down(pole.square)
+    }
+    :mark(mark) => {
+      if not @puzzle.plan.can_point_at(mark) { return false }
+      toggle(edit @pencil_marks, mark)
+    }
+  }
+
+  @done.push(Step { move, poles: before })
+  @undone.clear()
+  true
+}
+
+// Returns the move that was undone, or none at the plan's start.
+pub fn Game.undo(edit self) -> Move? {
+  step = try @done.pop()
+  @undone.push(Step { move: step.move, poles: replace(edit @poles, step.poles) })
+  if step.move is :mark(mark) { toggle(edit @pencil_marks, mark) }
+  step.move
+}
+
+pub fn Game.redo(edit self) -> Move? {
+  step = try @undone.pop()
+  @done.push(Step { move: step.move, poles: replace(edit @poles, step.poles) })
+  if step.move is :mark(mark) { toggle(edit @pencil_marks, mark) }
+  step.move
+}
+
+fn toggle(edit marks: Set<Pole>, mark: Pole) {
+  if marks.has(mark) { _ = marks.swap_remove(mark) } else { _ = marks.add(mark) }
+}
+
 // Puts a pole up, in place of any that's on its square. If it's the only one of its height and is
 // already up, it moves. Of equal poles, the player has to say which one moves, by taking it down.
-pub fn Game.place(edit self, pole: Pole) {
+fn Game.place(edit self, pole: Pole) {
   spec is_only_one = (old @puzzle).plan.stock.count_of(pole.height) == 1
   spec is_at_hand = (old self).spare(pole.height) > 0 or is_only_one or (old @poles).has(pole)
   claim @puzzle == old @puzzle and @hints_shown == old @hints_shown
@@ -95,7 +148,7 @@ proof fn filter_counts_fewer(poles: [Pole], keeps: fn(Pole) -> Bool, height: Hei
   }
 }
 
-pub fn Game.take_down(edit self, square: Square) {
+fn Game.take_down(edit self, square: Square) {
   claim @puzzle == old @puzzle and @hints_shown == old @hints_shown
   claim @poles == (old @poles).filter(pole => pole.square != square)
 

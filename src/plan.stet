@@ -50,6 +50,13 @@ pub fn Plan.allows_pole_on(self, square: Square) -> Bool {
   @has_square(square) and not @ring.has(square)
 }
 
+// Whether the cursor can be on this pole's square, with a pole of its height in hand.
+pub fn Plan.can_point_at(self, pole: Pole) -> Bool {
+  claim result == (is_on_ground(self, pole.square) and @stock.has(pole.height))
+
+  @has_square(pole.square) and @stock.has(pole.height)
+}
+
 // Every square of the ground, in reading order.
 pub fn Plan.squares(self) -> List<Square> {
   claim every square: Square {

@@ -104,6 +104,17 @@ pub fn Screen.work_on(self, square: Square) -> Text {
   "{@text_at(2 + 2 * square.row, 3 + 4 * square.column, 2).trim()}"
 }
 
+// The poles that are up, in reading order, as in "6a1 4b1".
+pub fn Screen.poles(self) -> Text {
+  standing = @squares().filter(square => @work_on(square).starts_with("▲"))
+  standing.map(square => "{@work_on(square).trim_prefix("▲")}{square.name()}").join(" ")
+}
+
+// Whether the square has a pencil mark for the picked pole.
+pub fn Screen.is_pencilled(self, square: Square) -> Bool {
+  (@upper(square) + @lower(square)).has('x')
+}
+
 // A hint's cross, wherever in the square it is.
 pub fn Screen.cross_on(self, square: Square) -> Char? {
   (@upper(square) + @lower(square)).char_list().first_where(char => char is '×' | '✗')

@@ -19,7 +19,7 @@ const plan_width = ground_view.margin + 9 * ground_view.square_width
 const plan_height = 1 + plan.max_rows * ground_view.square_height
 
 const legend = "▲ pole   =4 roof exactly 4   ≥4 trapeze, roof 4 or more   ░ ring   × ruled out"
-const key_list = "←↑↓→  1-9 place  Space put/lift  Tab pick  x mark  h hint  n new  ? help  q quit"
+const key_list = "←↑↓→  1-9/Space place  Tab pick  x mark  u undo  h hint  n new  ? help  q quit"
 
 // This runs again after every key or timer, so the state changes only inside handlers.
 pub fn show(edit app: App) {
@@ -102,6 +102,8 @@ fn handle_keys(edit app: App) {
   if ui.is_pressed(:backspace) or ui.is_pressed(:delete) { app.take_down() }
   if ui.is_pressed(:char('h'), mods: :ctrl) { app.take_down() }  // some terminals' Backspace
   if ui.is_pressed(:char('x')) { app.toggle_pencil_mark() }
+  if ui.is_pressed(:char('u')) { app.undo() }
+  if ui.is_pressed(:char('r')) { app.redo() }
   if ui.is_pressed(:char('h')) { app.ask_for_hint() }
   if ui.is_pressed(:char('n')) { app.dialog = :new_plan }
   if ui.is_pressed(:char('?')) { app.dialog = :rules }

@@ -310,7 +310,9 @@ test "n offers a new plan, which starts from nothing" {
   expect prose_after("n").contains("m medium 4 poles on 7 by 7")
   app = app_after("4>xhnm")
   expect app.title.starts_with("medium tent, plan ") and app.plan().columns == 7
-  expect app.game.poles.is_empty() and app.pencil_marks.is_empty() and app.game.hints_shown == 0
+  expect app.game.poles.is_empty()
+    and app.game.pencil_marks.is_empty()
+    and app.game.hints_shown == 0
   expect app.dialog is none and app.cursor == at("a1")
 }
 
@@ -328,7 +330,7 @@ test "? shows all of the rules, until Esc" {
 test "the list of keys fits" { expect screen_after("").contains(key_list) }
 
 test "no run of keys panics, or loses the cursor or the pole in hand" (choices: List<u8>) {
-  keys = "<>^v\t \r\x7f1234xh?".char_list()
+  keys = "<>^v\t \r\x7f1234xhur?".char_list()
   app = app_after(choices.first_items(30).map(choice => "{keys[choice % keys.size]}").join(""))
   expect app.plan().squares().has(app.cursor) and app.plan().stock.has(app.in_hand)
 }

@@ -25,6 +25,7 @@ pub const rules = """
   Arrows  move the cursor          1-9    place the pole of that height
   Tab     pick another pole        Space  put that pole up, or lift one
   x       mark a square as wrong   h      rule out squares, and say why
+  u, r    undo or redo a move
 
   Crosses are for the picked pole. Move onto a hint's cross to see why.
   Press Esc to go back.
@@ -37,6 +38,8 @@ pub fn message(app: App) -> Text {
 
   match app.message {
     :refused(refusal, height) => refused(refusal, height)
+    :nothing_to_undo => "Nothing to undo."
+    :nothing_to_redo => "Nothing to redo."
     :hint(hint) => "Hint {app.game.hints_shown}: {because(hint)} {outcome(hint, app.game)}"
     :out_of_hints => {
       "There's nothing more to rule out. Pick each pole with Tab, and put it on a square outside "
