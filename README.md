@@ -15,6 +15,7 @@ It needs a UTF-8 terminal of at least 80 by 24. Color helps, but isn't needed.
 | Tab, Shift-Tab | Pick another pole, and see the squares that are ruled out for it |
 | Space, Enter | Put up the picked pole, or take down the one that's there |
 | Backspace, Delete | Take a pole down |
+| c | Take down every pole, as one move. The pencil marks stay |
 | x | Mark a square as wrong for the picked pole, or rub the mark out |
 | u, r | Undo the last move, or redo it. Hints stay taken |
 | h | Take a hint. Move onto one of its crosses to see why that square is out |

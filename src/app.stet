@@ -88,6 +88,11 @@ pub fn App.take_down(edit self) {
   @forget_refusal()
 }
 
+pub fn App.take_all_down(edit self) {
+  @make(:take_all_down)
+  @forget_refusal()
+}
+
 pub fn App.place_or_take_down(edit self) {
   if @game.pole_on(@cursor) is none { @place(@in_hand) } else { @take_down() }
 }
@@ -114,6 +119,7 @@ fn App.point_at(edit self, move: Move) {
   match move {
     :place(pole) | :take_down(pole) | :mark(pole) =>
       (@cursor, @in_hand) = (pole.square, pole.height)
+    :take_all_down => {}
   }
 
   @message = :welcome

@@ -9,7 +9,7 @@ const squares = ["a1", "b1", "c2", "d1", "b3", "f3"]
 
 type Which = Int where 0 <= it < squares.size
 type Digit = Int where 2 <= it <= 4
-type Key = digit(Digit) | space | backspace | tab | mark | hint | undo | redo
+type Key = digit(Digit) | space | backspace | tab | mark | hint | undo | redo | clear
 data Step { square: Which, key: Key }
 
 // All that there was after a move, and the pole that the move was about.
@@ -81,12 +81,13 @@ fn Model.take_step(edit self, edit player: Player, square: Square, key: Key) -> 
     :space | :backspace => @take_down(square)
     :tab => @in_hand = if @in_hand == 4 { 2 } else { 4 }
     :mark => @toggle_mark(Pole { square, height: @in_hand })
+    :clear => @poles = []
     :undo => @travel(screen, -1, "Nothing to undo.")
     :redo => @travel(screen, 1, "Nothing to redo.")
     :hint => @in_hand = screen.in_hand()  // words.tests checks which pole a hint picks.
   }
 
-  @note_any_move(Pole { square, height: @in_hand })
+  @note_any_move(if key is :clear { none } else { Pole { square, height: @in_hand } })
   screen
 }
 
@@ -98,6 +99,7 @@ fn typed(key: Key) -> Text {
     :tab => "\t"
     :mark => "x"
     :hint => "h"
+    :clear => "c"
     :undo => "u"
     :redo => "r"
   }
@@ -173,7 +175,7 @@ test "only a new move ends what could be redone, and hints stay taken" {
   var player = Player.new(App.deal(:small, 1))
   _ = player.press("4u9")
   _ = player.press_on(at("c2"), "6")
-  expect player.press_on(at("f6"), "\x7fh").message().starts_with("Hint 1:")
+  expect player.press_on(at("f6"), "\x7fch").message().starts_with("Hint 1:")
   expect player.press("r").poles() == "4a1"
   _ = player.press("u")
   expect player.press_on(at("f1"), "xr").message() == "Nothing to redo."
@@ -184,4 +186,23 @@ test "placing a pole where it stands is no move" {
   var player = Player.new(App.new(sample_puzzle()))
   expect player.press("2>2>4u<<2r").poles() == "2a1 2b1 4c1"
   expect player.press("4uuu").poles() == ""
+}
+
+test "the winning move can be undone, and so can c, which leaves the pencil marks" {
+  var player = Player.new(App.deal(:small, 1))
+  _ = player.press("x")
+  for pole in poles_at("6f2 4d1 3b6") { _ = player.press_on(pole.square, "{pole.height}") }
+  expect player.press("r").message().starts_with("The tent is up!")
+
+  undone = player.press("u")
+  expect undone.poles() == "4d1 6f2" and undone.in_hand() == 3
+  expect undone.message().starts_with("Place every pole")
+  expect player.press("r").message().starts_with("The tent is up!")
+
+  cleared = player.press("c")
+  expect cleared.poles() == "" and cleared.cursor() == at("b6") and cleared.in_hand() == 3
+  expect player.press("\t>").is_pencilled(at("a1"))
+  restored = player.press("u")
+  expect restored.poles() == "4d1 6f2 3b6" and restored.message().starts_with("The tent is up!")
+  expect restored.cursor() == at("c6") and restored.in_hand() == 6
 }

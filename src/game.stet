@@ -5,7 +5,7 @@ import ./plan { count_of, is_pitched_on, solves }
 import ./puzzle { Puzzle }
 
 // A change to the poles or the pencil marks. `mark` rubs the mark out if it's already there.
-pub type Move = place(Pole) | take_down(Pole) | mark(Pole)
+pub type Move = place(Pole) | take_down(Pole) | mark(Pole) | take_all_down
 
 // A move, with the poles that undoing or redoing it brings back.
 data Step { move: Move, poles: List<Pole> }
@@ -67,6 +67,10 @@ pub fn Game.make(edit self, move: Move) -> Bool {
     :mark(mark) => {
       if not @puzzle.plan.can_point_at(mark) { return false }
       toggle(edit @pencil_marks, mark)
+    }
+    :take_all_down => {
+      if @poles.is_empty() { return false }
+      @poles = []
     }
   }
 

@@ -330,7 +330,7 @@ test "? shows all of the rules, until Esc" {
 test "the list of keys fits" { expect screen_after("").contains(key_list) }
 
 test "no run of keys panics, or loses the cursor or the pole in hand" (choices: List<u8>) {
-  keys = "<>^v\t \r\x7f1234xhur?".char_list()
+  keys = "<>^v\t \r\x7f1234xhurc?".char_list()
   app = app_after(choices.first_items(30).map(choice => "{keys[choice % keys.size]}").join(""))
   expect app.plan().squares().has(app.cursor) and app.plan().stock.has(app.in_hand)
 }

@@ -25,7 +25,7 @@ pub const rules = """
   Arrows  move the cursor          1-9    place the pole of that height
   Tab     pick another pole        Space  put that pole up, or lift one
   x       mark a square as wrong   h      rule out squares, and say why
-  u, r    undo or redo a move
+  u, r    undo or redo a move      c      take down every pole
 
   Crosses are for the picked pole. Move onto a hint's cross to see why.
   Press Esc to go back.
