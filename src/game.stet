@@ -94,6 +94,11 @@ pub fn Game.redo(edit self) -> Move? {
   step.move
 }
 
+// The moves that can be undone and then those that can be redone, in the order they were made.
+pub fn Game.moves(self) -> List<Move> { (@done + @undone.reversed()).map(step => step.move) }
+
+pub fn Game.moves_undone(self) -> Size { @undone.size }
+
 fn toggle(edit marks: Set<Pole>, mark: Pole) {
   if marks.has(mark) { _ = marks.swap_remove(mark) } else { _ = marks.add(mark) }
 }

@@ -12,6 +12,9 @@ pub table Tent | columns: Extent | rows: Extent | ring_width: Extent | poles: Si
   large        | 9               | 7            | 3                  | 6           | 3
 }
 
+// All that it takes to be dealt the same plan again.
+pub data PlanId { tent: Tent, number: Int }
+
 // The poles that a tent's are drawn from.
 table wagon(tent: Tent) -> List<Height> {
   :small  => [6, 5, 4, 3]

@@ -1,0 +1,74 @@
+// The player's work on one plan, as it's saved. It has moves and no position, and is loaded by
+// making those moves again, so it can only lead where playing does.
+import bytes { Bytes }
+import crc
+import ./canvas { Height, Pole, Square }
+import ./game { Game, Move }
+import ./generate { PlanId }
+import ./puzzle { Puzzle }
+
+pub data Work {
+  id: PlanId,
+  moves: List<Move>,
+  // This many of the moves, at the end, are there to be redone.
+  moves_undone: Size,
+  hints_shown: Size,
+  cursor: Square,
+  in_hand: Height,
+  // This saves dealing a plan just to find out that it's finished.
+  is_finished: Bool,
+}
+
+pub Work is Bytes { is_saved = true }
+
+pub fn Work.of(id: PlanId, game: Game, cursor: Square, in_hand: Height) -> Work {
+  Work {
+    id,
+    moves: game.moves(),
+    moves_undone: game.moves_undone(),
+    hints_shown: game.hints_shown,
+    cursor,
+    in_hand,
+    is_finished: game.is_won(),
+  }
+}
+
+// Returns none if any part of the work is impossible for this puzzle.
+pub fn Work.replay(self, take puzzle: Puzzle) -> Game? {
+  if not puzzle.plan.can_point_at(Pole { square: @cursor, height: @in_hand }) { return none }
+
+  var game = Game.new(puzzle)
+  for move in @moves {
+    is_move = game.make(move) catch _ { return none }
+    if not is_move { return none }
+  }
+
+  for _ in 0..@moves_undone { _ = try game.undo() }
+  for _ in 0..@hints_shown { _ = try game.take_hint() }
+  if game.is_won() != @is_finished { return none }
+  game
+}
+
+// A file begins with the size of the rest, in 8 bytes, and then its checksum, in 4.
+pub const header_size = 12
+
+pub fn Work.to_file(self) -> List<u8> {
+  body = bytes.encode(self)
+  var file = List<u8>()
+  file.put_be64(u64(body.size))
+  file.put_be32(crc.crc32(0, body))
+  file + body
+}
+
+// Whether a file that begins like this has the size that it was written with.
+pub fn is_whole(header: [u8], file_size: Int) -> Bool {
+  file_size >= header_size and header.be64(0) == u64(file_size - header_size)
+}
+
+// Returns none if the file is cut short or garbled.
+pub fn Work.from_file(file: [u8]) -> Work? {
+  if not is_whole(file, file.size) { return none }
+  body = file[header_size..]
+  if file.be32(8) != crc.crc32(0, body) { return none }
+  bytes.try_decode<Work>(body)
+}
