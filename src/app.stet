@@ -2,14 +2,18 @@
 import ./canvas { Height, Pole, Square }
 import ./deduce { Hint, heights_in }
 import ./game { Game, Move, Refusal }
-import ./generate { Tent, generate }
+import ./generate { PlanId, Tent, generate }
 import ./plan { Plan, solves }
 import ./puzzle { Puzzle }
+import ./saves { Saves }
 import ./skyline
+import ./work { Work }
 
 // What the foreman says, under the plan.
 pub type Message =
   | welcome
+  | welcome_back
+  | unreadable
   | refused(Refusal, Height)
   | nothing_to_undo
   | nothing_to_redo
@@ -23,7 +27,7 @@ pub type Dialog = new_plan | rules
 pub type Cross = fresh | earlier | pencilled
 
 pub data App {
-  title: Text,
+  id: PlanId,
   game: Game,
   cursor: Square = Square { column: 0, row: 0 },
   // The height of the pole that Space places.
@@ -32,17 +36,32 @@ pub data App {
   dialog: Dialog? = none,
   // What the side view shows now, which lags behind the poles.
   outline: List<Int>,
+  saves: Saves = Saves.nowhere(),
+  // Whether the plan has ever been played, and whether it has been since the last try at saving it.
+  has_work: Bool = false,
+  is_save_due: Bool = false,
 }
 
-pub fn App.new(take puzzle: Puzzle, title: Str = "") -> App {
+pub fn App.new(take puzzle: Puzzle, id: PlanId = PlanId { tent: :small, number: 0 }) -> App {
   tallest = puzzle.plan.stock.max() else panic("every tent has poles")
   outline = skyline.outline(puzzle.plan, [])
-  App { title, game: Game.new(puzzle), in_hand: tallest, outline }
+  App { id, game: Game.new(puzzle), in_hand: tallest, outline }
 }
 
-// The title has what it takes to be dealt the same plan again.
 pub fn App.deal(tent: Tent, number: Int) -> App {
-  App.new(generate(tent, number), "{tent.name} tent, plan {number}")
+  App.new(generate(tent, number), PlanId { tent, number })
+}
+
+pub fn App.work(self) -> Work { Work.of(@id, @game, @cursor, @in_hand) }
+
+// Returns false, and changes nothing, if the work is impossible for this plan.
+pub fn App.resume(edit self, work: Work) -> Bool {
+  @game = work.replay(copy @game.puzzle) else return false
+  (@cursor, @in_hand) = (work.cursor, work.in_hand)
+  @outline = skyline.outline(@plan(), @game.poles)
+  @message = :welcome_back
+  @has_work = true
+  true
 }
 
 // Any number will do for a plan, but a short one is easy to pass on.
@@ -69,13 +88,14 @@ pub fn App.pick_next(edit self, step: Int) {
 }
 
 pub fn App.place(edit self, height: Height) {
-  _ = @game.make(:place(Pole { square: @cursor, height })) catch refusal {
+  is_move = @game.make(:place(Pole { square: @cursor, height })) catch refusal {
     @message = :refused(refusal, height)
     return
   }
 
   @in_hand = height
   @message = :welcome
+  if is_move { @note_play() }
 }
 
 // The pole that comes down is then in hand.
@@ -104,7 +124,13 @@ pub fn App.toggle_pencil_mark(edit self) {
 
 // For the moves that are never refused.
 fn App.make(edit self, move: Move) {
-  _ = @game.make(move) catch _ { panic("only placing a pole is refused") }
+  is_move = @game.make(move) catch _ { panic("only placing a pole is refused") }
+  if is_move { @note_play() }
+}
+
+fn App.note_play(edit self) {
+  @is_save_due = true
+  if @message is :welcome_back | :unreadable { @message = :welcome }
 }
 
 pub fn App.undo(edit self) {
@@ -115,6 +141,7 @@ pub fn App.redo(edit self) {
   if @game.redo() is some(move) { @point_at(move) } else { @message = :nothing_to_redo }
 }
 
+// After a move is undone or redone.
 fn App.point_at(edit self, move: Move) {
   match move {
     :place(pole) | :take_down(pole) | :mark(pole) =>
@@ -123,6 +150,7 @@ fn App.point_at(edit self, move: Move) {
   }
 
   @message = :welcome
+  @note_play()
 }
 
 // The plan shows what's ruled out for the pole in hand, so this picks up the pole that it's about.
@@ -150,6 +178,7 @@ pub fn App.ask_for_hint(edit self) {
 
   @in_hand = hint.height
   @message = :hint(hint)
+  @note_play()
 }
 
 // Crosses hide the roof's heights, so they're put away once there's no pole in hand to place.

@@ -15,6 +15,8 @@ pub table Tent | columns: Extent | rows: Extent | ring_width: Extent | poles: Si
 // All that it takes to be dealt the same plan again.
 pub data PlanId { tent: Tent, number: Int }
 
+pub fn PlanId.title(self) -> Text { "{@tent.name} tent, plan {@number}" }
+
 // The poles that a tent's are drawn from.
 table wagon(tent: Tent) -> List<Height> {
   :small  => [6, 5, 4, 3]

@@ -7,8 +7,10 @@ import screen_io { ScreenIo }
 import terminal
 import extra/term_ui as ui
 import ./app { App, random_plan_number }
-import ./generate { Tent }
+import ./generate { PlanId, Tent }
+import ./saves { Saves }
 import ./view
+import ./visits
 
 // Poles for the Big Top: place the tent poles so that the canvas meets every measurement.
 data Options {
@@ -38,11 +40,15 @@ fn run_on_screen(edit app: App) -> ui.Ending {
 
 fn main() -> u8 {
   options = cli.read<Options>("bigtop") catch e { return cli.report(e) }
-  var app = App.deal(options.tent, options.plan else random_plan_number())
+  saves = Saves.of_user() catch e { return io.report(2, "bigtop: {e}") }
+  id = PlanId { tent: options.tent, number: options.plan else random_plan_number() }
+  var app = visits.open(saves, id)
   ending = run_on_screen(edit app) catch e {
+    visits.leave(edit app)
     return io.report(1, "bigtop: can't use the terminal: {e}")
   }
 
+  visits.leave(edit app)
   match ending {
     :quit => 0
     :interrupted => 130  // as a shell reports Ctrl-C

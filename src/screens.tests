@@ -13,11 +13,11 @@ pub fn render(edit session: ui.Session, edit app: App) -> Frame {
 }
 
 // In `keys`, the arrows are written as < > ^ and v.
-pub fn press(edit session: ui.Session, keys: Str) {
-  session.send_keys(
-    keys.replace("<", "\x1b[D").replace(">", "\x1b[C").replace("^", "\x1b[A").replace("v", "\x1b[B")
-  )
+pub fn with_arrows(keys: Str) -> Text {
+  keys.replace("<", "\x1b[D").replace(">", "\x1b[C").replace("^", "\x1b[A").replace("v", "\x1b[B")
 }
+
+pub fn press(edit session: ui.Session, keys: Str) { session.send_keys(with_arrows(keys)) }
 
 // A game in the smallest window that it allows.
 pub type Player { app: App, session: ui.Session }
@@ -27,18 +27,12 @@ pub fn Player.new(take app: App) -> Player { Player { app, session: ui.Session.n
 // Types the keys, and returns what the screen then shows.
 pub fn Player.press(edit self, keys: Str) -> Screen {
   press(edit @session, keys)
-  lines = render(edit @session, edit @app).text().lines()
-  Screen { lines: lines.map(line => line.pad_end(80).char_list()) }
+  Screen.of(render(edit @session, edit @app))
 }
 
 // Moves the cursor to the square, and then types the keys.
 pub fn Player.press_on(edit self, square: Square, keys: Str = "") -> Screen {
-  cursor = @press("").cursor()
-  east = square.column - cursor.column
-  south = square.row - cursor.row
-  across = if east < 0 { "<".repeat(-east) } else { ">".repeat(east) }
-  down = if south < 0 { "^".repeat(-south) } else { "v".repeat(south) }
-  @press(across + down + keys)
+  @press(@press("").keys_to(square) + keys)
 }
 
 // Waits until the side view has caught up with the poles.
@@ -69,6 +63,14 @@ fn is_invisible(run: Run) -> Bool {
 
 pub type Screen { lines: List<List<Char>> }
 
+pub fn Screen.of(frame: Frame) -> Screen {
+  Screen { lines: frame.text().lines().map(line => line.pad_end(80).char_list()) }
+}
+
+pub fn Screen.has(self, text: Str) -> Bool {
+  List.filled_by(@lines.size, i => @line(i)).any(line => line.contains(text))
+}
+
 fn Screen.text_at(self, line: Int, column: Int, width: Int) -> Text {
   @lines[line][column..column + width].map(char => "{char}").join("")
 }
@@ -97,6 +99,16 @@ pub fn Screen.squares(self) -> List<Square> {
 pub fn Screen.cursor(self) -> Square {
   [square] = @squares().filter(square => @upper(square).starts_with("[")) else panic("one cursor")
   square
+}
+
+// The arrows that take the cursor to the square.
+pub fn Screen.keys_to(self, square: Square) -> Text {
+  cursor = @cursor()
+  east = square.column - cursor.column
+  south = square.row - cursor.row
+  across = if east < 0 { "<".repeat(-east) } else { ">".repeat(east) }
+  down = if south < 0 { "^".repeat(-south) } else { "v".repeat(south) }
+  across + down
 }
 
 // A pole such as "▲4", a cross, or the roof's height.

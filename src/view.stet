@@ -3,11 +3,12 @@ import extra/term_ui as ui
 import extra/tui { Run, Style }
 import ./app { App, random_plan_number }
 import ./deduce { heights_in }
-import ./generate { Tent }
+import ./generate { PlanId, Tent }
 import ./ground_view
 import ./paints
 import ./plan
 import ./side_view
+import ./visits
 import ./words
 
 const min_columns = 80
@@ -45,7 +46,11 @@ fn play_screen(app: App) {
   ui.row(() => {
     ui.label("POLES FOR THE BIG TOP", style: Style { bold: true })
     ui.spacer()
-    ui.label(app.title)
+    if app.saves.is_failing {
+      ui.label("Not saved   ", style: Style { color: :red, bold: true })
+    }
+
+    ui.label(app.id.title())
   })
 
   ui.row(height: :fixed(plan_height), gap: 2, () => {
@@ -111,6 +116,8 @@ fn handle_keys(edit app: App) {
   for height in 1..=9 {
     if ui.is_pressed(:char(Char(u8('0' + height)))) { app.place(height) }
   }
+
+  visits.save_any_play(edit app)
 }
 
 table key_for(tent: Tent) -> Char {
@@ -124,7 +131,9 @@ fn new_plan_dialog(edit app: App) {
     for tent in Tent.all {
       ground = "{tent.columns} by {tent.rows}"
       ui.label("  {key_for(tent)}   {tent.name.pad_end(8)}{tent.poles} poles on {ground}")
-      if ui.is_pressed(:char(key_for(tent))) { app = App.deal(tent, random_plan_number()) }
+      if ui.is_pressed(:char(key_for(tent))) {
+        visits.go_to(edit app, PlanId { tent, number: random_plan_number() })
+      }
     }
 
     ui.label(" Esc  stay with this one")

@@ -309,7 +309,7 @@ test "a wrong pencil mark doesn't stop a win or change a hint" {
 test "n offers a new plan, which starts from nothing" {
   expect prose_after("n").contains("m medium 4 poles on 7 by 7")
   app = app_after("4>xhnm")
-  expect app.title.starts_with("medium tent, plan ") and app.plan().columns == 7
+  expect app.id.title().starts_with("medium tent, plan ") and app.plan().columns == 7
   expect app.game.poles.is_empty()
     and app.game.pencil_marks.is_empty()
     and app.game.hints_shown == 0

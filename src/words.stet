@@ -38,6 +38,8 @@ pub fn message(app: App) -> Text {
 
   match app.message {
     :refused(refusal, height) => refused(refusal, height)
+    :welcome_back => "Welcome back. Your work is as you left it. Press ? for help."
+    :unreadable => "This plan's saved work couldn't be read, so it starts afresh."
     :nothing_to_undo => "Nothing to undo."
     :nothing_to_redo => "Nothing to redo."
     :hint(hint) => "Hint {app.game.hints_shown}: {because(hint)} {outcome(hint, app.game)}"

@@ -27,6 +27,7 @@ fn main() {
     output: :terminal,
     rows: 24,
     columns: 80,
+    settings: [exec.EnvVar { name: "BIGTOP_SAVES", value: "saves" }],
     input_permit: exec.any_input(),
   }
 

@@ -1,0 +1,188 @@
+// These tests run the real main, in windows that share a simulated disk.
+import extra/tui
+import server/scenarios { HostProcess, read_file_bytes, start_command, wait, write_file }
+import ./main
+import ./screens { Screen, with_arrows }
+import ./sketches { at, poles_at }
+import ./work
+
+with scenarios
+
+fn on_machine(scene: fn()) {
+  scenarios.run(main.main, autostart: false, settings: ["BIGTOP_SAVES=saves"], scene)
+}
+
+type Window { process: HostProcess }
+
+fn launch(arguments: Str) -> Window {
+  window = Window { process: start_command(arguments, has_terminal: true) }
+  wait(100ms)
+  window
+}
+
+fn Window.screen(self) -> Screen {
+  var pane = tui.Pane.new(80, 24, 0)
+  _ = pane.push(@process.terminal_output().bytes)
+  Screen.of(pane.frame(0))
+}
+
+fn Window.press(self, keys: Str) -> Screen {
+  @process.type_text(with_arrows(keys))
+  wait(100ms)
+  @screen()
+}
+
+fn Window.press_on(self, square: Str, keys: Str = "") -> Screen {
+  @press(@screen().keys_to(at(square)) + keys)
+}
+
+fn Window.put_up(self, sketch: Str) {
+  for word in sketch.words() { _ = @press_on(word[1..], word[..1]) }
+}
+
+fn Window.quit(self) {
+  @process.type_text("q")
+  expect @process.wait_for_exit(5s) == 0
+}
+
+// Opens a plan, puts up the poles and quits.
+fn play(arguments: Str, sketch: Str) {
+  window = launch(arguments)
+  window.put_up(sketch)
+  window.quit()
+}
+
+// What a new window shows, which is then quit.
+fn look_at(arguments: Str) -> Screen {
+  window = launch(arguments)
+  screen = window.screen()
+  window.quit()
+  screen
+}
+
+fn files() -> List<Text> {
+  scenarios.main_host().edit_disk(disk => disk.files.keys().sorted())
+}
+
+test "a killed game comes back with its poles, marks, hints, and all to undo and redo" {
+  on_machine(() => {
+    killed = launch("medium 1")
+    _ = killed.press("x")
+    killed.put_up("7e1 5g3")
+    _ = killed.press("uhh")
+    killed.process.signal(:kill)
+
+    window = launch("medium 1")
+    expect window.screen().message().starts_with("Welcome back.")
+    expect window.screen().poles() == "7e1" and window.press("r").poles() == "7e1 5g3"
+    expect window.press("h").message().starts_with("Hint 3:")
+    expect window.press("u").poles() == "7e1" and window.press("u").poles() == ""
+    expect window.press("u").cursor() == at("a1") and not window.screen().is_pencilled(at("a1"))
+    expect window.press("u").message() == "Nothing to undo."
+  })
+}
+
+test "each way of playing is saved at once" {
+  on_machine(() => {
+    key = each("r", "u", "3", " ", "x", "c", "h", "<\x7f", "< ")
+    killed = launch("small 1")
+    before = killed.press("6>4>xu" + key)
+    killed.process.signal(:kill)
+
+    window = launch("small 1")
+    after = window.screen()
+    expect after.poles() == before.poles() and after.in_hand() == before.in_hand()
+    expect after.cursor() == before.cursor()
+    expect after.is_pencilled(at("c1")) == (key is "r" | "x")
+    expect window.press("h").message().starts_with(if key == "h" { "Hint 2:" } else { "Hint 1:" })
+  })
+}
+
+test "however the game is left, it keeps the cursor and the picked pole" {
+  on_machine(() => {
+    window = launch("small 1")
+    _ = window.press("6")
+    _ = window.press_on("e5", "\t")
+    match each(0..5) {
+      0 => window.process.type_text("q")
+      1 => window.process.type_text("\x03")
+      2 => window.process.type_text("nsq")
+      3 => window.process.signal(:hup)
+      else => window.process.signal(:term)
+    }
+
+    expect window.process.wait_for_exit(5s) is not none
+    screen = look_at("small 1")
+    expect screen.poles() == "6a1" and screen.cursor() == at("e5") and screen.in_hand() == 4
+  })
+}
+
+test "a plan that was never played isn't saved" {
+  on_machine(() => {
+    window = launch("small 1")
+    _ = window.press("ur9c\x7f\t>>v6?\r")
+    window.quit()
+    expect files() == [] and not scenarios.main_host().edit_disk(disk => disk.is_folder("saves"))
+    expect look_at("small 1").message().starts_with("Place every pole")
+  })
+}
+
+test "without BIGTOP_SAVES, work goes under the home folder" {
+  settings = ["HOME=/home/ann", each("LANG=C.UTF-8", "BIGTOP_SAVES=")]
+  scenarios.run(main.main, autostart: false, settings: settings, () => {
+    play("small 1", "6f2")
+    expect files() == ["/home/ann/.local/state/bigtop/small-1.work"]
+    expect look_at("small 1").poles() == "6f2"
+  })
+}
+
+test "a plan whose work is damaged starts afresh, and other plans keep theirs" {
+  on_machine(() => {
+    play("small 1", "6a1")
+    play("small 2", "5a1")
+    file = read_file_bytes("saves/small-1.work") else panic("it was saved")
+    saved = work.Work.from_file(file) else panic("it can be read")
+    write_file(
+      "saves/small-1.work",
+      each(
+        copy file[..file.size / 2],
+        [],
+        file.reversed(),
+        read_file_bytes("saves/small-2.work") else panic("it was saved"),
+        work.Work { ..saved, moves: saved.moves + [:place(poles_at("4c2")[0])] }.to_file(),
+      ),
+    )
+
+    afresh = look_at("small 1")
+    expect afresh.poles() == "" and afresh.message().contains("work couldn't be read")
+    play("small 1", "6f2")
+    expect look_at("small 1").poles() == "6f2" and look_at("small 2").poles() == "5a1"
+  })
+}
+
+test "if the folder is an ordinary file, play goes on and isn't saved" {
+  on_machine(() => {
+    write_file("saves", "mine")
+    window = launch("small 1")
+    expect not window.screen().has("Not saved") and not window.screen().has("couldn't be read")
+    window.put_up("6f2")
+    expect window.screen().has("Not saved") and window.press(">").has("Not saved")
+    window.put_up("4d1 3b6")
+    expect window.screen().has("The tent is up!") and window.screen().has("Not saved")
+    window.quit()
+    expect scenarios.read_file("saves") == "mine" and files() == ["saves"]
+  })
+}
+
+test "Not saved shows until a save succeeds" {
+  on_machine(() => {
+    window = launch("small 1")
+    expect not window.press("6").has("Not saved")
+    scenarios.set_disk_fault(each(:full, :error))
+    expect window.press(">4").has("Not saved")
+    scenarios.set_disk_fault(:ok)
+    expect window.press(">").has("Not saved") and not window.press("3").has("Not saved")
+    window.process.signal(:kill)
+    expect look_at("small 1").poles() == "6a1 4b1 3c1"
+  })
+}
