@@ -37,8 +37,8 @@ pub data App {
   // What the side view shows now, which lags behind the poles.
   outline: List<Int>,
   saves: Saves = Saves.nowhere(),
-  // Whether the plan has ever been played, and whether it has been since the last try at saving it.
-  has_work: Bool = false,
+  // When the plan was last played, and whether it has been since the last try at saving it.
+  played_at: Moment? = none,
   is_save_due: Bool = false,
 }
 
@@ -52,7 +52,8 @@ pub fn App.deal(tent: Tent, number: Int) -> App {
   App.new(generate(tent, number), PlanId { tent, number })
 }
 
-pub fn App.work(self) -> Work { Work.of(@id, @game, @cursor, @in_hand) }
+// A plan that was never played has none.
+pub fn App.work(self) -> Work? { Work.of(@id, @game, @cursor, @in_hand, try @played_at) }
 
 // Returns false, and changes nothing, if the work is impossible for this plan.
 pub fn App.resume(edit self, work: Work) -> Bool {
@@ -60,12 +61,9 @@ pub fn App.resume(edit self, work: Work) -> Bool {
   (@cursor, @in_hand) = (work.cursor, work.in_hand)
   @outline = skyline.outline(@plan(), @game.poles)
   @message = :welcome_back
-  @has_work = true
+  @played_at = work.played_at
   true
 }
-
-// Any number will do for a plan, but a short one is easy to pass on.
-pub fn random_plan_number() -> Int { 1 + Random.below(999_999) }
 
 pub fn App.plan(self) -> read Plan { @game.puzzle.plan }
 

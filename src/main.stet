@@ -6,7 +6,7 @@ import io
 import screen_io { ScreenIo }
 import terminal
 import extra/term_ui as ui
-import ./app { App, random_plan_number }
+import ./app { App }
 import ./generate { PlanId, Tent }
 import ./saves { Saves }
 import ./view
@@ -14,8 +14,8 @@ import ./visits
 
 // Poles for the Big Top: place the tent poles so that the canvas meets every measurement.
 data Options {
-  tent: Tent = :small,  // small (the default), medium or large
-  plan: Int?,           // play the plan that has this number, and not a random one
+  tent: Tent?,  // small, medium or large
+  plan: Int?,   // play the plan that has this number, and not your last unfinished one or a new one
 }
 
 Options is cli.Cli { tent as "SIZE", plan as "PLAN" }
@@ -41,8 +41,11 @@ fn run_on_screen(edit app: App) -> ui.Ending {
 fn main() -> u8 {
   options = cli.read<Options>("bigtop") catch e { return cli.report(e) }
   saves = Saves.of_user() catch e { return io.report(2, "bigtop: {e}") }
-  id = PlanId { tent: options.tent, number: options.plan else random_plan_number() }
-  var app = visits.open(saves, id)
+  var app = match (options.tent, options.plan) {
+    (some(tent), some(number)) => visits.open(saves, PlanId { tent, number })
+    (tent, _) => visits.open_latest(saves, tent)
+  }
+
   ending = run_on_screen(edit app) catch e {
     visits.leave(edit app)
     return io.report(1, "bigtop: can't use the terminal: {e}")

@@ -23,6 +23,26 @@ pub fn Saves.find(self, id: PlanId) -> Found {
   read(folder, file_name(id))
 }
 
+// The work that can be read, on every plan, last played first.
+pub fn Saves.all(self) -> List<Work> {
+  folder = @folder else return []
+  var all = List<Work>()
+  for name in @names() {
+    if read(folder, name) is :work(found) { all.push(found) }
+  }
+
+  all.sort_by(each => each.played_at)
+  all.reversed()
+}
+
+pub fn Saves.has(self, id: PlanId) -> Bool { @names().has(file_name(id)) }
+
+// A folder that can't be listed has no work to offer, and play goes on without it.
+fn Saves.names(self) -> List<Text> {
+  names = io.list_names(@folder else return []) catch _ { return [] }
+  names.filter(name => name.ends_with(".work"))
+}
+
 fn read(folder: Path, name: Str) -> Found {
   contents = read_if_whole("{folder}/{name}") catch e {
     return if e.reason is :missing | :not_folder { :nothing } else { :unreadable }

@@ -175,6 +175,9 @@ pub fn Screen.side_of(self, column: Int) -> List<Char> {
   List.filled_by(13, level => @lines[13 - level][at])
 }
 
+// The size and number, as in "small tent, plan 1".
+pub fn Screen.title(self) -> Text { @line(0).words().list().last_items(4).join(" ") }
+
 // The poles, and how much of the plan is met.
 pub fn Screen.rack(self) -> Text { @line(17) }
 

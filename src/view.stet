@@ -1,9 +1,9 @@
 // What the screen shows, and what each key does.
 import extra/term_ui as ui
 import extra/tui { Run, Style }
-import ./app { App, random_plan_number }
+import ./app { App }
 import ./deduce { heights_in }
-import ./generate { PlanId, Tent }
+import ./generate { Tent }
 import ./ground_view
 import ./paints
 import ./plan
@@ -131,9 +131,7 @@ fn new_plan_dialog(edit app: App) {
     for tent in Tent.all {
       ground = "{tent.columns} by {tent.rows}"
       ui.label("  {key_for(tent)}   {tent.name.pad_end(8)}{tent.poles} poles on {ground}")
-      if ui.is_pressed(:char(key_for(tent))) {
-        visits.go_to(edit app, PlanId { tent, number: random_plan_number() })
-      }
+      if ui.is_pressed(:char(key_for(tent))) { visits.deal(edit app, tent) }
     }
 
     ui.label(" Esc  stay with this one")

@@ -1,6 +1,6 @@
 // Opening a plan, saving it as it's played, and leaving it.
 import ./app { App }
-import ./generate { PlanId }
+import ./generate { PlanId, Tent }
 import ./saves { Saves }
 
 // Opens the plan as it was left, or else afresh.
@@ -16,20 +16,50 @@ pub fn open(take saves: Saves, id: PlanId) -> App {
   app
 }
 
+// Opens the unfinished plan that was played last, of this size or of any, or else deals one.
+pub fn open_latest(take saves: Saves, tent: Tent?) -> App {
+  var app = unfinished(saves, 1, id => tent is none or tent == id.tent).first()
+    else App.deal(tent else :small, unused_number(saves, tent else :small))
+
+  app.saves = saves
+  app
+}
+
+// Up to `count` of the wanted plans, last played first. Each has to be dealt, which is slow, to see
+// whether its work is possible.
+fn unfinished(saves: Saves, count: Size, is_wanted: fn(PlanId) -> Bool) -> List<App> {
+  var apps = List<App>()
+  for work in saves.all() {
+    if apps.size == count { break }
+    if work.is_finished or not is_wanted(work.id) { continue }
+    var app = App.deal(work.id.tent, work.id.number)
+    if app.resume(work) { apps.push(app) }
+  }
+
+  apps
+}
+
+// Any number will do for a plan, but a short one is easy to pass on.
+fn unused_number(saves: Saves, tent: Tent) -> Int {
+  var number = 1 + Random.below(999_999)
+  while saves.has(PlanId { tent, number }) { number += 1 }
+  number
+}
+
 pub fn save_any_play(edit app: App) {
-  if app.is_save_due { save(edit app) }
+  if not app.is_save_due { return }
+  (app.played_at, app.is_save_due) = (Clock.now(), false)
+  save(edit app)
 }
 
-pub fn leave(edit app: App) {
-  if app.has_work { save(edit app) }
-}
+pub fn leave(edit app: App) { save(edit app) }
 
-pub fn go_to(edit app: App, id: PlanId) {
+// Leaves this plan for one that has no saved work.
+pub fn deal(edit app: App, tent: Tent) {
   leave(edit app)
-  app = open(app.saves, id)
+  app = App { ..App.deal(tent, unused_number(app.saves, tent)), saves: app.saves }
 }
 
 fn save(edit app: App) {
-  app.saves.save(app.work())
-  (app.has_work, app.is_save_due) = (true, false)
+  if app.work() is some(work) { app.saves.save(work) }
 }

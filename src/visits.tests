@@ -138,8 +138,8 @@ test "without BIGTOP_SAVES, work goes under the home folder" {
 
 test "a plan whose work is damaged starts afresh, and other plans keep theirs" {
   on_machine(() => {
-    play("small 1", "6a1")
     play("small 2", "5a1")
+    play("small 1", "6a1")
     file = read_file_bytes("saves/small-1.work") else panic("it was saved")
     saved = work.Work.from_file(file) else panic("it can be read")
     write_file(
@@ -153,6 +153,7 @@ test "a plan whose work is damaged starts afresh, and other plans keep theirs" {
       ),
     )
 
+    expect look_at("").title() == "small tent, plan 2"
     afresh = look_at("small 1")
     expect afresh.poles() == "" and afresh.message().contains("work couldn't be read")
     play("small 1", "6f2")
@@ -184,5 +185,33 @@ test "Not saved shows until a save succeeds" {
     expect window.press(">").has("Not saved") and not window.press("3").has("Not saved")
     window.process.signal(:kill)
     expect look_at("small 1").poles() == "6a1 4b1 3c1"
+  })
+}
+
+test "with no number, the unfinished plan that was played last opens" {
+  set_time_limit(120s)
+  on_machine(() => {
+    expect look_at("").title().starts_with("small tent")
+    play("small 1", "6a1")
+    play("large 1", "8a1")
+    play("small 2", "5a1")
+
+    // Looking at a plan isn't playing it.
+    window = launch("small 1")
+    _ = window.press_on("e5", "\t")
+    window.quit()
+    screen = look_at("small 1")
+    expect screen.cursor() == at("e5") and screen.in_hand() == 4
+
+    expect look_at("").title() == "small tent, plan 2" and look_at("").has("Welcome back.")
+    expect look_at("large").title() == "large tent, plan 1"
+    dealt = look_at("medium")
+    expect dealt.title().starts_with("medium tent") and not dealt.has("Welcome back.")
+
+    play("small 2", "5e3 4c4 3a3")
+    expect look_at("").title() == "large tent, plan 1"
+    expect look_at("small").title() == "small tent, plan 1"
+    finished = look_at("small 2")
+    expect finished.has("The tent is up!") and not finished.has("Welcome back.")
   })
 }

@@ -17,11 +17,12 @@ pub data Work {
   in_hand: Height,
   // This saves dealing a plan just to find out that it's finished.
   is_finished: Bool,
+  played_at: Moment,
 }
 
 pub Work is Bytes { is_saved = true }
 
-pub fn Work.of(id: PlanId, game: Game, cursor: Square, in_hand: Height) -> Work {
+pub fn Work.of(id: PlanId, game: Game, cursor: Square, in_hand: Height, played_at: Moment) -> Work {
   Work {
     id,
     moves: game.moves(),
@@ -30,6 +31,7 @@ pub fn Work.of(id: PlanId, game: Game, cursor: Square, in_hand: Height) -> Work 
     cursor,
     in_hand,
     is_finished: game.is_won(),
+    played_at,
   }
 }
 

@@ -36,7 +36,7 @@ fn game_after(actions: [Action]) -> Game {
   game
 }
 
-fn work_on(game: Game) -> Work { Work.of(id, game, at("f4"), 2) }
+fn work_on(game: Game) -> Work { Work.of(id, game, at("f4"), 2, Moment.epoch()) }
 
 // It has every kind of move, and one to redo.
 fn sample_work() -> Work {

@@ -1,0 +1,19 @@
+import system { FakeDisk }
+import ./app { App }
+import ./visits
+
+with Fs, Disk, FileInfo, FileControl = FakeDisk.new()
+
+fn in_folder() -> Saves { Saves { folder: "saves" } }
+
+test "a new plan is never one that has saved work, even damaged work" {
+  run_as_written()
+  for number in [7, 8] { Fs.files["saves/small-{number}.work"] = [] }
+  var app = App { ..App.deal(:small, 1), saves: in_folder() }
+  Random.below.answer_next(6)
+  visits.deal(edit app, :small)
+  expect app.id == PlanId { tent: :small, number: 9 }
+
+  Random.below.answer_next(6)
+  expect visits.open_latest(in_folder(), none).id == PlanId { tent: :small, number: 9 }
+}
