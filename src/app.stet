@@ -21,7 +21,10 @@ pub type Message =
   | out_of_hints
 
 // A box over the game, which takes every key while it's open.
-pub type Dialog = new_plan | rules
+pub type Dialog = new_plan(others: List<Progress>) | rules
+
+// How far an unfinished plan has got.
+pub data Progress { id: PlanId, poles_up: Size }
 
 // A cross from the hint that's showing, one from an earlier hint, or the player's own.
 pub type Cross = fresh | earlier | pencilled

@@ -178,6 +178,12 @@ pub fn Screen.side_of(self, column: Int) -> List<Char> {
 // The size and number, as in "small tent, plan 1".
 pub fn Screen.title(self) -> Text { @line(0).words().list().last_items(4).join(" ") }
 
+// The lines of the box that n opens that are about other plans.
+pub fn Screen.offers(self) -> List<Text> {
+  lines = List.filled_by(@lines.size, i => @text_at(i, 8, 64).words().list().join(" "))
+  lines.filter(line => line.contains("poles up"))
+}
+
 // The poles, and how much of the plan is met.
 pub fn Screen.rack(self) -> Text { @line(17) }
 

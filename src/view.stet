@@ -1,7 +1,7 @@
 // What the screen shows, and what each key does.
 import extra/term_ui as ui
 import extra/tui { Run, Style }
-import ./app { App }
+import ./app { App, Progress }
 import ./deduce { heights_in }
 import ./generate { Tent }
 import ./ground_view
@@ -31,7 +31,7 @@ pub fn show(edit app: App) {
       ui.column(width: :fixed(min_columns), height: :fixed(min_rows), () => play_screen(app))
       handle_keys(edit app)
       match app.dialog {
-        some(:new_plan) => new_plan_dialog(edit app)
+        some(:new_plan(others)) => new_plan_dialog(edit app, others)
         some(:rules) => rules_dialog(edit app)
         none => {}
       }
@@ -111,14 +111,16 @@ fn handle_keys(edit app: App) {
   if ui.is_pressed(:char('u')) { app.undo() }
   if ui.is_pressed(:char('r')) { app.redo() }
   if ui.is_pressed(:char('h')) { app.ask_for_hint() }
-  if ui.is_pressed(:char('n')) { app.dialog = :new_plan }
+  if ui.is_pressed(:char('n')) { app.dialog = :new_plan(visits.on_offer(app)) }
   if ui.is_pressed(:char('?')) { app.dialog = :rules }
   for height in 1..=9 {
-    if ui.is_pressed(:char(Char(u8('0' + height)))) { app.place(height) }
+    if ui.is_pressed(digit_key(height)) { app.place(height) }
   }
 
   visits.save_any_play(edit app)
 }
+
+fn digit_key(digit: Int) -> tui.Key { :char(Char(u8('0' + digit))) }
 
 table key_for(tent: Tent) -> Char {
   :small  => 's'
@@ -126,12 +128,18 @@ table key_for(tent: Tent) -> Char {
   :large  => 'l'
 }
 
-fn new_plan_dialog(edit app: App) {
-  ui.dialog("new", "Strike this tent, and take a new plan?", () => {
+fn new_plan_dialog(edit app: App, others: [Progress]) {
+  ui.dialog("new", "Strike this tent, and take a new plan?", width: :fixed(66), () => {
     for tent in Tent.all {
       ground = "{tent.columns} by {tent.rows}"
       ui.label("  {key_for(tent)}   {tent.name.pad_end(8)}{tent.poles} poles on {ground}")
       if ui.is_pressed(:char(key_for(tent))) { visits.deal(edit app, tent) }
+    }
+
+    for index, other in others {
+      poles = "{other.poles_up} of {other.id.tent.poles} poles up"
+      ui.label("  {index + 1}   {other.id.title()}, {poles}")
+      if ui.is_pressed(digit_key(index + 1)) { visits.go_to(edit app, other.id) }
     }
 
     ui.label(" Esc  stay with this one")

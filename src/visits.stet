@@ -1,7 +1,9 @@
 // Opening a plan, saving it as it's played, and leaving it.
-import ./app { App }
+import ./app { App, Progress }
 import ./generate { PlanId, Tent }
 import ./saves { Saves }
+
+const max_offered = 5
 
 // Opens the plan as it was left, or else afresh.
 pub fn open(take saves: Saves, id: PlanId) -> App {
@@ -23,6 +25,12 @@ pub fn open_latest(take saves: Saves, tent: Tent?) -> App {
 
   app.saves = saves
   app
+}
+
+// The other unfinished plans, last played first.
+pub fn on_offer(app: App) -> List<Progress> {
+  unfinished(app.saves, max_offered, id => id != app.id)
+    .map(other => { Progress { id: other.id, poles_up: other.game.poles.size } })
 }
 
 // Up to `count` of the wanted plans, last played first. Each has to be dealt, which is slow, to see
@@ -53,6 +61,11 @@ pub fn save_any_play(edit app: App) {
 }
 
 pub fn leave(edit app: App) { save(edit app) }
+
+pub fn go_to(edit app: App, id: PlanId) {
+  leave(edit app)
+  app = open(app.saves, id)
+}
 
 // Leaves this plan for one that has no saved work.
 pub fn deal(edit app: App, tent: Tent) {

@@ -154,6 +154,7 @@ test "a plan whose work is damaged starts afresh, and other plans keep theirs" {
     )
 
     expect look_at("").title() == "small tent, plan 2"
+    expect launch("small 3").press("n").offers() == ["1 small tent, plan 2, 1 of 3 poles up"]
     afresh = look_at("small 1")
     expect afresh.poles() == "" and afresh.message().contains("work couldn't be read")
     play("small 1", "6f2")
@@ -209,9 +210,49 @@ test "with no number, the unfinished plan that was played last opens" {
     expect dealt.title().starts_with("medium tent") and not dealt.has("Welcome back.")
 
     play("small 2", "5e3 4c4 3a3")
-    expect look_at("").title() == "large tent, plan 1"
+    latest = launch("")
+    expect latest.screen().title() == "large tent, plan 1"
+    expect latest.press("n").offers() == ["1 small tent, plan 1, 1 of 3 poles up"]
+    expect latest.press("1").title() == "small tent, plan 1" and latest.screen().poles() == "6a1"
+    latest.quit()
+
     expect look_at("small").title() == "small tent, plan 1"
     finished = look_at("small 2")
     expect finished.has("The tent is up!") and not finished.has("Welcome back.")
+  })
+}
+
+test "n lists five other plans at most, last played first, and their keys open them" {
+  on_machine(() => {
+    for number in [1, 2, 3, 4, 5, Int.min_value(), 6] {
+      window = launch("small -- {number}")
+      _ = window.press(if number == 4 { "h" } else { "x" })
+      window.quit()
+    }
+
+    play("small 1", "6a1 4b1")
+    window = launch("small 6")
+    expect window.press("n6").offers() == [
+      "1 small tent, plan 1, 2 of 3 poles up",
+      "2 small tent, plan -9223372036854775808, 0 of 3 poles up",
+      "3 small tent, plan 5, 0 of 3 poles up",
+      "4 small tent, plan 4, 0 of 3 poles up",
+      "5 small tent, plan 3, 0 of 3 poles up",
+    ]
+    expect window.press(each("5", "n>n5")).title() == "small tent, plan 3"
+    expect window.screen().has("Welcome back.") and window.screen().poles() == ""
+    expect window.press("n").offers()[1] == "2 small tent, plan 6, 0 of 3 poles up"
+  })
+}
+
+test "work on another plan leaves this one's as it was" {
+  on_machine(() => {
+    window = launch("small 1")
+    left = window.press("x>6>4>3uv\t")
+    expect window.press("nmx> h").title().starts_with("medium tent")
+    back = window.press("n1")
+    expect back.poles() == left.poles() and back.cursor() == left.cursor()
+    expect back.in_hand() == 6 and back.is_pencilled(at("a1"))
+    expect window.press("r").poles() == "6b1 4c1 3d1" and window.press("h").has("Hint 1:")
   })
 }
