@@ -19,7 +19,7 @@ It needs a UTF-8 terminal of at least 80 by 24. Color helps, but isn't needed.
 | x | Mark a square as wrong for the picked pole, or rub the mark out |
 | u, r | Undo the last move, or redo it. Hints stay taken |
 | h | Take a hint. Move onto one of its crosses to see why that square is out |
-| n | Start a new plan, of any size |
+| n | Take a new plan (s, m, l), go back to an unfinished one (1 to 5), or wipe this one and start it again (a, then y) |
 | ? | Show the rules |
 | q | Quit |
 

@@ -21,7 +21,7 @@ pub type Message =
   | out_of_hints
 
 // A box over the game, which takes every key while it's open.
-pub type Dialog = new_plan(others: List<Progress>) | rules
+pub type Dialog = new_plan(others: List<Progress>) | start_again | rules
 
 // How far an unfinished plan has got.
 pub data Progress { id: PlanId, poles_up: Size }

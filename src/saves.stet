@@ -66,6 +66,13 @@ pub fn Saves.save(edit self, played: Work) {
   @is_failing = false
 }
 
+pub fn Saves.wipe(edit self, id: PlanId) {
+  @is_failing = true
+  folder = @folder else return
+  io.remove("{folder}/{file_name(id)}") catch _ { return }
+  @is_failing = false
+}
+
 fn write(folder: Path, played: Work) {
   if not io.exists(folder) { io.make_folders(folder) }
   io.save("{folder}/{file_name(played.id)}", played.to_file())

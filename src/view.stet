@@ -32,6 +32,7 @@ pub fn show(edit app: App) {
       handle_keys(edit app)
       match app.dialog {
         some(:new_plan(others)) => new_plan_dialog(edit app, others)
+        some(:start_again) => start_again_dialog(edit app)
         some(:rules) => rules_dialog(edit app)
         none => {}
       }
@@ -142,7 +143,19 @@ fn new_plan_dialog(edit app: App, others: [Progress]) {
       if ui.is_pressed(digit_key(index + 1)) { visits.go_to(edit app, other.id) }
     }
 
+    ui.label("  a   start this one again")
+    if ui.is_pressed(:char('a')) { app.dialog = :start_again }
     ui.label(" Esc  stay with this one")
+    if ui.is_pressed(:escape) or ui.is_pressed(:char('n')) { app.dialog = none }
+    if ui.is_pressed(:char('q')) { ui.quit() }
+  })
+}
+
+fn start_again_dialog(edit app: App) {
+  ui.dialog("again", "Start this plan again?", width: :fixed(66), () => {
+    ui.label("  y   wipe all of its work, hints included, for good")
+    if ui.is_pressed(:char('y')) { visits.start_again(edit app) }
+    ui.label(" Esc  keep it")
     if ui.is_pressed(:escape) or ui.is_pressed(:char('n')) { app.dialog = none }
     if ui.is_pressed(:char('q')) { ui.quit() }
   })

@@ -110,7 +110,7 @@ test "in a small window the game waits, and it's as it was when the window grows
 
 test "q quits from a dialog, and from a window that's too small" {
   var app = App.new(sample_puzzle()), session = ui.Session.new((80, 24))
-  press(edit session, each("", "n", "?"))
+  press(edit session, each("", "n", "na", "?"))
   _ = render(edit session, edit app)
   session.resize(each((80, 24), (40, 10)))
   _ = render(edit session, edit app)

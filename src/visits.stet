@@ -73,6 +73,11 @@ pub fn deal(edit app: App, tent: Tent) {
   app = App { ..App.deal(tent, unused_number(app.saves, tent)), saves: app.saves }
 }
 
+pub fn start_again(edit app: App) {
+  app.saves.wipe(app.id)
+  app = App { ..App.new(copy app.game.puzzle, app.id), saves: app.saves }
+}
+
 fn save(edit app: App) {
   if app.work() is some(work) { app.saves.save(work) }
 }

@@ -256,3 +256,39 @@ test "work on another plan leaves this one's as it was" {
     expect window.press("r").poles() == "6b1 4c1 3d1" and window.press("h").has("Hint 1:")
   })
 }
+
+test "starting again wipes all of a plan's work, but only after y" {
+  on_machine(() => {
+    play("small 2", "5a1")
+    window = launch("small 1")
+    fresh = window.screen()
+    window.put_up("6f2")
+    wait(1s)  // for the canvas to rise
+    before = window.press("xhh")
+    expect window.press("na").has("Start this plan again?")
+    expect window.press("1s4\x1b") == before and look_at("small 1").poles() == "6f2"
+
+    expect window.press("nay") == fresh
+    _ = window.press(">")
+    if each(true, false) { window.quit() } else { window.process.signal(:kill) }
+    expect files().size == 1 and look_at("").poles() == "5a1"
+
+    again = launch("small 1")
+    expect again.screen() == fresh and again.press("u").message() == "Nothing to undo."
+    expect again.press("h").message().starts_with("Hint 1:")
+  })
+}
+
+test "starting again makes no folder, and nothing fails" {
+  on_machine(() => {
+    expect not launch("small 1").press("nay").has("Not saved")
+    expect not scenarios.main_host().edit_disk(disk => disk.is_folder("saves"))
+  })
+}
+
+test "Not saved shows behind each box" {
+  on_machine(() => {
+    write_file("saves", "mine")
+    expect launch("small 1").press("6" + each("?", "n", "na")).has("Not saved")
+  })
+}

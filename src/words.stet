@@ -19,16 +19,15 @@ pub const rules = """
                   =4  The roof has to be exactly 4 here.
                   ≥4  The trapeze needs a roof of 4 or more here.
                   ✓ means that it's met, and ! that the roof is too high.
-
   Each plan has one solution, and you never have to guess.
 
   Arrows  move the cursor          1-9    place the pole of that height
   Tab     pick another pole        Space  put that pole up, or lift one
   x       mark a square as wrong   h      rule out squares, and say why
   u, r    undo or redo a move      c      take down every pole
-
+  n       take a new plan, go back to one, or start this one again
   Crosses are for the picked pole. Move onto a hint's cross to see why.
-  Press Esc to go back.
+  Your work is saved as you play. Press Esc to go back.
   """
 
 pub fn message(app: App) -> Text {
