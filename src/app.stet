@@ -7,7 +7,7 @@ import ./plan { Plan, solves }
 import ./puzzle { Puzzle }
 import ./saves { Saves }
 import ./skyline
-import ./work { Work }
+import ./work { Stamp, Work }
 
 // What the foreman says, under the plan.
 pub type Message =
@@ -40,8 +40,10 @@ pub data App {
   // What the side view shows now, which lags behind the poles.
   outline: List<Int>,
   saves: Saves = Saves.nowhere(),
-  // When the plan was last played, and whether it has been since the last try at saving it.
-  played_at: Moment? = none,
+  // A plan that was never played has none.
+  stamp: Stamp? = none,
+  // Whether the plan has been played since it was opened, and since the last try at saving it.
+  is_played_here: Bool = false,
   is_save_due: Bool = false,
 }
 
@@ -56,7 +58,7 @@ pub fn App.deal(tent: Tent, number: Int) -> App {
 }
 
 // A plan that was never played has none.
-pub fn App.work(self) -> Work? { Work.of(@id, @game, @cursor, @in_hand, try @played_at) }
+pub fn App.work(self) -> Work? { Work.of(@id, @game, @cursor, @in_hand, try @stamp) }
 
 // Returns false, and changes nothing, if the work is impossible for this plan.
 pub fn App.resume(edit self, work: Work) -> Bool {
@@ -64,7 +66,7 @@ pub fn App.resume(edit self, work: Work) -> Bool {
   (@cursor, @in_hand) = (work.cursor, work.in_hand)
   @outline = skyline.outline(@plan(), @game.poles)
   @message = :welcome_back
-  @played_at = work.played_at
+  @stamp = work.stamp
   true
 }
 
@@ -130,7 +132,7 @@ fn App.make(edit self, move: Move) {
 }
 
 fn App.note_play(edit self) {
-  @is_save_due = true
+  (@is_played_here, @is_save_due) = (true, true)
   if @message is :welcome_back | :unreadable { @message = :welcome }
 }
 

@@ -9,6 +9,22 @@ pub type Saves { folder: Path? = none, pub readonly is_failing: Bool = false }
 
 pub type Found = nothing | unreadable | work(Work)
 
+pub type Change =
+  | save(Work)
+  // From a window where the plan wasn't played. It's dropped if the work has been saved over.
+  | move_cursor(Work)
+  | wipe(PlanId)
+
+fn Change.id(self) -> PlanId {
+  match self {
+    :save(changed) | :move_cursor(changed) => changed.id
+    :wipe(id) => id
+  }
+}
+
+// The screen is frozen while a save waits for another window's.
+const lock_wait = 2s
+
 pub fn Saves.nowhere() -> Saves { Saves {} }
 
 pub fn Saves.of_user() -> Saves {
@@ -31,7 +47,7 @@ pub fn Saves.all(self) -> List<Work> {
     if read(folder, name) is :work(found) { all.push(found) }
   }
 
-  all.sort_by(each => each.played_at)
+  all.sort_by(each => each.stamp.played_at)
   all.reversed()
 }
 
@@ -59,21 +75,30 @@ fn read_if_whole(path: Path) -> List<u8>? {
   if work.is_whole(header, file.size()) { file.read_all() } else { none }
 }
 
-pub fn Saves.save(edit self, played: Work) {
+pub fn Saves.apply(edit self, change: Change) {
   @is_failing = true
   folder = @folder else return
-  write(folder, played) catch _ { return }
+  write(folder, change) catch _ { return }
   @is_failing = false
 }
 
-pub fn Saves.wipe(edit self, id: PlanId) {
-  @is_failing = true
-  folder = @folder else return
-  io.remove("{folder}/{file_name(id)}") catch _ { return }
-  @is_failing = false
-}
+// The lock keeps saves and wipes out while `move_cursor` looks and then writes. They share it, so
+// that windows where plans are being played never wait for each other.
+fn write(folder: Path, change: Change) {
+  if not io.exists(folder) {
+    if change is not :save(_) { return }
+    io.make_folders(folder)
+  }
 
-fn write(folder: Path, played: Work) {
-  if not io.exists(folder) { io.make_folders(folder) }
-  io.save("{folder}/{file_name(played.id)}", played.to_file())
+  _lock = io.lock("{folder}/", lock_wait, shared: change is not :move_cursor(_))
+  name = file_name(change.id())
+  match change {
+    :save(played) => io.save("{folder}/{name}", played.to_file())
+    :move_cursor(seen) => {
+      if read(folder, name) is :work(found) and found.stamp == seen.stamp {
+        io.save("{folder}/{name}", seen.to_file())
+      }
+    }
+    :wipe(_) => io.remove("{folder}/{name}")
+  }
 }

@@ -2,6 +2,7 @@
 import ./app { App, Progress }
 import ./generate { PlanId, Tent }
 import ./saves { Saves }
+import ./work { Stamp }
 
 const max_offered = 5
 
@@ -55,12 +56,18 @@ fn unused_number(saves: Saves, tent: Tent) -> Int {
 }
 
 pub fn save_any_play(edit app: App) {
-  if not app.is_save_due { return }
-  (app.played_at, app.is_save_due) = (Clock.now(), false)
-  save(edit app)
+  if app.is_save_due { save(edit app, Clock.now()) }
 }
 
-pub fn leave(edit app: App) { save(edit app) }
+pub fn leave(edit app: App) {
+  work = app.work() else return
+  if not app.is_played_here { return app.saves.apply(:move_cursor(work)) }
+
+  // Leaving isn't playing, but another window may have played this plan since this one did.
+  var played_at = work.stamp.played_at
+  if app.saves.find(app.id) is :work(other) { played_at = max(played_at, other.stamp.played_at) }
+  save(edit app, played_at)
+}
 
 pub fn go_to(edit app: App, id: PlanId) {
   leave(edit app)
@@ -74,10 +81,12 @@ pub fn deal(edit app: App, tent: Tent) {
 }
 
 pub fn start_again(edit app: App) {
-  app.saves.wipe(app.id)
+  app.saves.apply(:wipe(app.id))
   app = App { ..App.new(copy app.game.puzzle, app.id), saves: app.saves }
 }
 
-fn save(edit app: App) {
-  if app.work() is some(work) { app.saves.save(work) }
+fn save(edit app: App, played_at: Moment) {
+  app.stamp = Stamp { played_at, edition: Random.below(Int.max_value()) }
+  app.is_save_due = false
+  app.saves.apply(:save(app.work() else panic("it has a stamp")))
 }

@@ -292,3 +292,68 @@ test "Not saved shows behind each box" {
     expect launch("small 1").press("6" + each("?", "n", "na")).has("Not saved")
   })
 }
+
+test "windows on different plans both keep their work, and an idle one overwrites none" {
+  on_machine(() => {
+    first = launch("small 1")
+    second = launch("small 1")
+    third = launch("large 1")
+    first.put_up("6f2")
+    third.put_up("8i7")
+    _ = second.press(">v")
+    for window in [first, third, second] { window.quit() }
+    expect look_at("small 1").poles() == "6f2" and look_at("large 1").poles() == "8i7"
+  })
+}
+
+test "an idle window leaves alone whatever another has saved or wiped since it opened" {
+  on_machine(() => {
+    busy = launch("small 1")
+    busy.put_up("6a1")
+    idle = launch("small 1")
+    last = busy.press(each(">4", "h", "ur", ">>\t", "", "nay"))
+    busy.quit()
+    _ = idle.press("vv")
+    idle.quit()
+    kept = look_at("small 1")
+    expect kept.poles() == last.poles() and kept.cursor() == last.cursor()
+    expect kept.in_hand() == last.in_hand()
+  })
+}
+
+test "of two windows on one plan, the last save wins, whole" {
+  on_machine(() => {
+    play("small 1", "6a1")
+    (first, second) = (launch("small 1"), launch("small 1"))
+    are_played = each(true, false)
+    last = first.press(if are_played { ">4" } else { ">" })
+    play("small 2", "5a1")
+    _ = second.press(if are_played { "v3" } else { "v" })
+    second.quit()
+    first.quit()
+
+    kept = look_at("small 1")
+    expect kept.poles() == last.poles() and kept.cursor() == at("b1")
+    expect look_at("").title()
+      == if are_played { "small tent, plan 1" } else { "small tent, plan 2" }
+  })
+}
+
+test "however their saves interleave, an idle window never overwrites a played one" {
+  set_time_limit(120s)
+  on_machine(() => {
+    play("small 1", "6a1")
+    (idle, busy, other) = (launch("small 1"), launch("small 1"), launch("small 2"))
+    _ = idle.press("v")
+    scenarios.set_disk_fault(:slow(10ms))
+    delay = each(-25, -15, -5, 0, 5, 15, 25)
+    (sooner, later) = if delay < 0 { (busy, idle) } else { (idle, busy) }
+    other.process.type_text("5")
+    sooner.process.type_text(if delay < 0 { "4" } else { "q" })
+    wait(1ms * delay.abs())
+    later.process.type_text(if delay < 0 { "q" } else { "4" })
+    expect idle.process.wait_for_exit(5s) == 0
+    wait(1s)
+    expect look_at("small 1").poles() == "4a1" and look_at("small 2").poles() == "5a1"
+  })
+}

@@ -7,6 +7,10 @@ import ./game { Game, Move }
 import ./generate { PlanId }
 import ./puzzle { Puzzle }
 
+// `edition` is drawn at random for each save by a window where the plan has been played. That's how
+// any other window can tell that there has been such a save.
+pub data Stamp { played_at: Moment, edition: Int }
+
 pub data Work {
   id: PlanId,
   moves: List<Move>,
@@ -17,12 +21,12 @@ pub data Work {
   in_hand: Height,
   // This saves dealing a plan just to find out that it's finished.
   is_finished: Bool,
-  played_at: Moment,
+  stamp: Stamp,
 }
 
 pub Work is Bytes { is_saved = true }
 
-pub fn Work.of(id: PlanId, game: Game, cursor: Square, in_hand: Height, played_at: Moment) -> Work {
+pub fn Work.of(id: PlanId, game: Game, cursor: Square, in_hand: Height, stamp: Stamp) -> Work {
   Work {
     id,
     moves: game.moves(),
@@ -31,7 +35,7 @@ pub fn Work.of(id: PlanId, game: Game, cursor: Square, in_hand: Height, played_a
     cursor,
     in_hand,
     is_finished: game.is_won(),
-    played_at,
+    stamp,
   }
 }
 

@@ -36,7 +36,9 @@ fn game_after(actions: [Action]) -> Game {
   game
 }
 
-fn work_on(game: Game) -> Work { Work.of(id, game, at("f4"), 2, Moment.epoch()) }
+fn work_on(game: Game) -> Work {
+  Work.of(id, game, at("f4"), 2, Stamp { played_at: Moment.epoch(), edition: 7 })
+}
 
 // It has every kind of move, and one to redo.
 fn sample_work() -> Work {
