@@ -5,7 +5,14 @@ import ./generate { PlanId }
 import ./work { Work }
 
 // There's no folder if the environment names none, and then every save fails.
-pub type Saves { folder: Path? = none, pub readonly is_failing: Bool = false }
+pub type Saves {
+  folder: Path? = none,
+  // The last change to each plan, if it couldn't be written. It stands in for that plan's file.
+  held: List<Held> = [],
+  pub readonly is_failing: Bool = false,
+}
+
+data Held { change: Change, since: Moment }
 
 pub type Found = nothing | unreadable | work(Work)
 
@@ -35,23 +42,39 @@ fn file_name(id: PlanId) -> Text { "{id.tent.name}-{id.number}.work" }
 
 // Work that's found is as it was written, but may still be impossible for its plan.
 pub fn Saves.find(self, id: PlanId) -> Found {
-  folder = @folder else return :nothing
-  read(folder, file_name(id))
+  match @held_for(id) {
+    some(:save(changed) | :move_cursor(changed)) => :work(changed)
+    some(:wipe(_)) => :nothing
+    none => read(@folder else return :nothing, file_name(id))
+  }
+}
+
+fn Saves.held_for(self, id: PlanId) -> Change? {
+  @held.first_where(each => each.change.id() == id)?.change
 }
 
 // The work that can be read, on every plan, last played first.
 pub fn Saves.all(self) -> List<Work> {
-  folder = @folder else return []
   var all = List<Work>()
+  for each in @held {
+    if @find(each.change.id()) is :work(found) { all.push(found) }
+  }
+
   for name in @names() {
-    if read(folder, name) is :work(found) { all.push(found) }
+    if @folder is some(folder)
+        and read(folder, name) is :work(found)
+        and @held_for(found.id) is none {
+      all.push(found)
+    }
   }
 
   all.sort_by(each => each.stamp.played_at)
   all.reversed()
 }
 
-pub fn Saves.has(self, id: PlanId) -> Bool { @names().has(file_name(id)) }
+pub fn Saves.has(self, id: PlanId) -> Bool {
+  @held_for(id) is not none or @names().has(file_name(id))
+}
 
 // A folder that can't be listed has no work to offer, and play goes on without it.
 fn Saves.names(self) -> List<Text> {
@@ -75,11 +98,34 @@ fn read_if_whole(path: Path) -> List<u8>? {
   if work.is_whole(header, file.size()) { file.read_all() } else { none }
 }
 
-pub fn Saves.apply(edit self, change: Change) {
-  @is_failing = true
+pub fn Saves.apply(edit self, take change: Change) {
+  // If the work is still to be saved, there's no file to move the cursor in.
+  id = change.id()
+  if change is :move_cursor(seen) and @held_for(id) is some(:save(_)) { change = :save(seen) }
+
+  @held.retain(each => each.change.id() != id)
+  @retry()
+  @write_or_hold(Held { change, since: Clock.now() })
+}
+
+// Tries the changes that have failed again, except where another window has played that plan since.
+pub fn Saves.retry(edit self) {
   folder = @folder else return
-  write(folder, change) catch _ { return }
-  @is_failing = false
+  for each in replace(edit @held, []) {
+    is_outdated = read(folder, file_name(each.change.id())) is :work(found)
+      and found.stamp.played_at > each.since
+    if not is_outdated { @write_or_hold(each) }
+  }
+}
+
+fn Saves.write_or_hold(edit self, held: Held) {
+  @is_failing = not (@folder is some(folder) and is_written(folder, held.change))
+  if @is_failing { @held.push(held) }
+}
+
+fn is_written(folder: Path, change: Change) -> Bool {
+  write(folder, change) catch _ { return false }
+  true
 }
 
 // The lock keeps saves and wipes out while `move_cursor` looks and then writes. They share it, so

@@ -60,7 +60,7 @@ pub fn save_any_play(edit app: App) {
 }
 
 pub fn leave(edit app: App) {
-  work = app.work() else return
+  work = app.work() else return app.saves.retry()
   if not app.is_played_here { return app.saves.apply(:move_cursor(work)) }
 
   // Leaving isn't playing, but another window may have played this plan since this one did.

@@ -357,3 +357,46 @@ test "however their saves interleave, an idle window never overwrites a played o
     expect look_at("small 1").poles() == "4a1" and look_at("small 2").poles() == "5a1"
   })
 }
+
+test "work that couldn't be saved is there to come back to, and is saved once it can be" {
+  on_machine(() => {
+    window = launch("small 1")
+    window.put_up("6a1")
+    scenarios.set_disk_fault(:full)
+    window.put_up("4b1")
+    expect window.press("nm").has("Not saved")
+    expect window.press("n").offers() == ["1 small tent, plan 1, 2 of 3 poles up"]
+    expect window.press("1>").poles() == "6a1 4b1" and window.press("nm").has("Not saved")
+
+    scenarios.set_disk_fault(:ok)
+    if each(true, false) { window.quit() } else { expect not window.press("x").has("Not saved") }
+    kept = look_at("small 1")
+    expect kept.poles() == "6a1 4b1" and kept.cursor() == at("c1")
+  })
+}
+
+test "a save or a wipe that failed is tried again, but not over newer work" {
+  on_machine(() => {
+    play("small 1", "6a1")
+    window = launch("small 1")
+    scenarios.main_host().edit_disk(disk => disk.denied = ["saves/small-1.work"])
+    is_wipe = each(true, false)
+    expect window.press(if is_wipe { "naynm" } else { "4nm" }).has("Not saved")
+
+    scenarios.main_host().edit_disk(disk => disk.denied = [])
+    is_played_since = each(true, false)
+    if is_played_since { play("small 1", "3a1") }
+    window.quit()
+    expected = if is_played_since { "3a1" } else if is_wipe { "" } else { "4a1" }
+    expect look_at("small 1").poles() == expected
+  })
+}
+
+test "with no folder to save in, play goes on" {
+  scenarios.run(main.main, autostart: false, () => {
+    window = launch("small 1")
+    expect window.press("6").has("Not saved") and window.press("nsn1").poles() == "6a1"
+    window.quit()
+    expect files() == []
+  })
+}
