@@ -91,7 +91,7 @@ pub fn App.pick_next(edit self, step: Int) {
 }
 
 pub fn App.place(edit self, height: Height) {
-  is_move = @game.make(:place(Pole { square: @cursor, height })) catch refusal {
+  is_move = @game.place(Pole { square: @cursor, height }) catch refusal {
     @message = :refused(refusal, height)
     return
   }
@@ -103,16 +103,13 @@ pub fn App.place(edit self, height: Height) {
 
 // The pole that comes down is then in hand.
 pub fn App.take_down(edit self) {
-  if @game.pole_on(@cursor) is some(pole) {
-    @in_hand = pole.height
-    @make(:take_down(pole))
-  }
-
+  if @game.pole_on(@cursor) is some(pole) { @in_hand = pole.height }
+  if @game.take_down(@cursor) { @note_play() }
   @forget_refusal()
 }
 
 pub fn App.take_all_down(edit self) {
-  @make(:take_all_down)
+  if @game.take_all_down() { @note_play() }
   @forget_refusal()
 }
 
@@ -121,14 +118,8 @@ pub fn App.place_or_take_down(edit self) {
 }
 
 pub fn App.toggle_pencil_mark(edit self) {
-  @make(:mark(Pole { square: @cursor, height: @in_hand }))
+  if @game.toggle_mark(Pole { square: @cursor, height: @in_hand }) { @note_play() }
   @forget_refusal()
-}
-
-// For the moves that are never refused.
-fn App.make(edit self, move: Move) {
-  is_move = @game.make(move) catch _ { panic("only placing a pole is refused") }
-  if is_move { @note_play() }
 }
 
 fn App.note_play(edit self) {

@@ -1,7 +1,7 @@
 // One puzzle, and the player's work on it. This module knows nothing about the screen.
 import ./canvas { Height, Pole, Square, roof_height }
 import ./deduce { Hint }
-import ./plan { count_of, is_pitched_on, solves }
+import ./plan { Plan, count_of, is_pitched_on, solves }
 import ./puzzle { Puzzle }
 
 // A change to the poles or the pencil marks. `mark` rubs the mark out if it's already there.
@@ -24,9 +24,56 @@ pub type Game {
   // No pole is in the ring or off the ground, and no two are on one square.
   claim is_pitched_on(@puzzle.plan, @poles)
   // Only the given poles are used.
-  claim every height: Height {
-    @poles.count(pole => pole.height == height) <= @puzzle.plan.stock.count_of(height)
+  claim are_given(@puzzle.plan, @poles)
+  // The same goes for the poles that undoing or redoing would bring back.
+  claim every step in @done { step.fits(@puzzle.plan) }
+  claim every step in @undone { step.fits(@puzzle.plan) }
+  // Each pencil mark is on the ground, and about a given pole.
+  claim every mark in @pencil_marks { @puzzle.plan.can_point_at(mark) }
+  // The poles and marks are just what the moves that haven't been undone make of an empty ground,
+  // and the other moves can be made from there.
+  claim leads_to(@puzzle.plan, @done, @poles) and goes_on_from(@puzzle.plan, @undone, @poles)
+  claim every mark: Pole {
+    @pencil_marks.has(mark) == (@done.count(step => step.move == :mark(mark)) % 2 == 1)
   }
+
+// Whether the move can be made with the poles `before`, and leaves those `after`.
+spec fn is_move(plan: Plan, before: [Pole], move: Move, after: [Pole]) -> Bool {
+  match move {
+    :place(pole) => {
+      given = plan.stock.count_of(pole.height)
+      not before.has(pole) and after == before.filter(other => stays(other, pole, given)) + [pole]
+    }
+    :take_down(pole) =>
+      before.has(pole) and after == before.filter(other => other.square != pole.square)
+    :mark(_) => after == before
+    :take_all_down => not before.is_empty() and after.is_empty()
+  }
+}
+
+spec fn leads_to(plan: Plan, done: [Step], poles: [Pole]) -> Bool {
+  last = done.last() else return poles.is_empty()
+  is_move(plan, last.poles, last.move, poles) and leads_to(plan, done[..done.size - 1], last.poles)
+}
+
+spec fn goes_on_from(plan: Plan, undone: [Step], poles: [Pole]) -> Bool {
+  next = undone.last() else return true
+  is_move(plan, poles, next.move, next.poles)
+    and goes_on_from(plan, undone[..undone.size - 1], next.poles)
+}
+
+spec fn are_given(plan: Plan, poles: [Pole]) -> Bool {
+  every height: Height {
+    poles.count(pole => pole.height == height) <= plan.stock.count_of(height)
+  }
+}
+
+spec fn Step.fits(self, plan: Plan) -> Bool {
+  is_pitched_on(plan, @poles) and are_given(plan, @poles) and match @move {
+    :place(pole) | :take_down(pole) | :mark(pole) => plan.can_point_at(pole)
+    :take_all_down => true
+  }
+}
 
 pub type Refusal = no_such_pole | not_allowed_there | all_in_use
 
@@ -53,34 +100,64 @@ pub fn Game.spare(self, height: Height) -> Int {
 }
 
 // Returns false if that would change nothing, or if the plan has no such mark. It's then no move.
+// The method for each kind of move returns the same.
 pub fn Game.make(edit self, move: Move) -> Bool {
-  before = @poles
-  match move {
-    :place(pole) => {
-      if @poles.has(pole) { return false }
-      @place(pole)
-    }
-    :take_down(pole) => {
-      if not @poles.has(pole) { return false }
-      @take_down(pole.square)
-    }
-    :mark(mark) => {
-      if not @puzzle.plan.can_point_at(mark) { return false }
-      toggle(edit @pencil_marks, mark)
-    }
-    :take_all_down => {
-      if @poles.is_empty() { return false }
-      @poles = []
-    }
+  claim @puzzle == old @puzzle and @hints_shown == old @hints_shown
+
+  // It's a move exactly when the poles or the marks change, and only then is there less to redo.
+  claim if succeeds and result {
+    @done == old @done + [Step { move, poles: old @poles }]
+      and @undone.is_empty()
+      and (@poles != old @poles or @pencil_marks != old @pencil_marks)
+  } else {
+    self == old self
   }
 
-  @done.push(Step { move, poles: before })
-  @undone.clear()
+  // Only a mark changes the marks, and it changes nothing else.
+  claim if succeeds and result and move is :mark(mark) {
+    @poles == old @poles and is_toggled(old @pencil_marks, @pencil_marks, mark)
+  } else {
+    @pencil_marks == old @pencil_marks
+  }
+
+  claim match move {
+    :place(pole) => if succeeds { @poles.has(pole) and result == not (old @poles).has(pole) }
+    :take_down(pole) => succeeds and result == (old @poles).has(pole) and not @poles.has(pole)
+    :mark(mark) => succeeds and result == @puzzle.plan.can_point_at(mark)
+    :take_all_down => succeeds and @poles.is_empty() and result == not (old @poles).is_empty()
+  }
+
+  match move {
+    :place(pole) => @place(pole)
+    :take_down(pole) => @poles.has(pole) and @take_down(pole.square)
+    :mark(mark) => @toggle_mark(mark)
+    :take_all_down => @take_all_down()
+  }
+}
+
+// Only a new move ends what could be redone.
+fn record(edit done: List<Step>, edit undone: List<Step>, take step: Step) {
+  done.push(step)
+  undone.clear()
+}
+
+pub fn Game.toggle_mark(edit self, mark: Pole) -> Bool {
+  if not @puzzle.plan.can_point_at(mark) { return false }
+  record(edit @done, edit @undone, Step { move: :mark(mark), poles: @poles })
+  toggle(edit @pencil_marks, mark)
+  true
+}
+
+pub fn Game.take_all_down(edit self) -> Bool {
+  if @poles.is_empty() { return false }
+  record(edit @done, edit @undone, Step { move: :take_all_down, poles: replace(edit @poles, []) })
   true
 }
 
 // Returns the move that was undone, or none at the plan's start.
 pub fn Game.undo(edit self) -> Move? {
+  claim @puzzle == old @puzzle and @hints_shown == old @hints_shown
+
   step = try @done.pop()
   @undone.push(Step { move: step.move, poles: replace(edit @poles, step.poles) })
   if step.move is :mark(mark) { toggle(edit @pencil_marks, mark) }
@@ -88,10 +165,39 @@ pub fn Game.undo(edit self) -> Move? {
 }
 
 pub fn Game.redo(edit self) -> Move? {
+  claim @puzzle == old @puzzle and @hints_shown == old @hints_shown
+
   step = try @undone.pop()
   @done.push(Step { move: step.move, poles: replace(edit @poles, step.poles) })
   if step.move is :mark(mark) { toggle(edit @pencil_marks, mark) }
   step.move
+}
+
+// Undoing a move brings back the game as it was, down to what can be undone next. So this holds
+// for each move in turn, as far back as the plan's start.
+pub fn undo_reverses_a_move(before: Game, move: Move) -> Bool {
+  claim result
+
+  var game = copy before
+  if not (game.make(move) catch _ { false }) { return game == before }
+  game.undo() == move and game == Game { ..before, undone: game.undone }
+}
+
+// Redoing brings back the game exactly as it was before the undo, and the other way round.
+pub fn redo_reverses_undo(before: Game) -> Bool {
+  claim result
+
+  var game = copy before
+  move = game.undo() else return game == before and before.done.is_empty()
+  game.redo() == move and game == before
+}
+
+pub fn undo_reverses_redo(before: Game) -> Bool {
+  claim result
+
+  var game = copy before
+  move = game.redo() else return game == before and before.undone.is_empty()
+  game.undo() == move and game == before
 }
 
 // The moves that can be undone and then those that can be redone, in the order they were made.
@@ -99,13 +205,19 @@ pub fn Game.moves(self) -> List<Move> { (@done + @undone.reversed()).map(step =>
 
 pub fn Game.moves_undone(self) -> Size { @undone.size }
 
+spec fn is_toggled(before: Set<Pole>, after: Set<Pole>, mark: Pole) -> Bool {
+  every other: Pole { after.has(other) == (before.has(other) != (other == mark)) }
+}
+
 fn toggle(edit marks: Set<Pole>, mark: Pole) {
+  claim is_toggled(old marks, marks, mark)
+
   if marks.has(mark) { _ = marks.swap_remove(mark) } else { _ = marks.add(mark) }
 }
 
 // Puts a pole up, in place of any that's on its square. If it's the only one of its height and is
 // already up, it moves. Of equal poles, the player has to say which one moves, by taking it down.
-fn Game.place(edit self, pole: Pole) {
+pub fn Game.place(edit self, pole: Pole) -> Bool {
   spec is_only_one = (old @puzzle).plan.stock.count_of(pole.height) == 1
   spec is_at_hand = (old self).spare(pole.height) > 0 or is_only_one or (old @poles).has(pole)
   claim @puzzle == old @puzzle and @hints_shown == old @hints_shown
@@ -129,6 +241,7 @@ fn Game.place(edit self, pole: Pole) {
   given = count_of(@puzzle.plan.stock, pole.height)
   if given == 0 { fail Refusal.no_such_pole }
   if not @puzzle.plan.allows_pole_on(pole.square) { fail Refusal.not_allowed_there }
+  if @poles.has(pole) { return false }
 
   staying = @poles.filter(other => stays(other, pole, given))
   prove every height: Height {
@@ -141,7 +254,14 @@ fn Game.place(edit self, pole: Pole) {
 
   if staying.count(other => other.height == pole.height) >= given { fail Refusal.all_in_use }
 
+  prove is_pitched_on(@puzzle.plan, staying)
+  prove is_pitched_on(@puzzle.plan, staying + [pole])
+  prove is_move(@puzzle.plan, @poles, :place(pole), staying + [pole])
+  record(edit @done, edit @undone, Step { move: :place(pole), poles: @poles })
   @poles = staying + [pole]
+  prove goes_on_from(@puzzle.plan, @undone, @poles)
+  prove leads_to(@puzzle.plan, @done, @poles)
+  true
 }
 
 fn stays(pole: Pole, placed: Pole, given: Size) -> Bool {
@@ -157,11 +277,14 @@ proof fn filter_counts_fewer(poles: [Pole], keeps: fn(Pole) -> Bool, height: Hei
   }
 }
 
-fn Game.take_down(edit self, square: Square) {
+pub fn Game.take_down(edit self, square: Square) -> Bool {
   claim @puzzle == old @puzzle and @hints_shown == old @hints_shown
   claim @poles == (old @poles).filter(pole => pole.square != square)
 
+  standing = @pole_on(square) else return false
+  record(edit @done, edit @undone, Step { move: :take_down(standing), poles: @poles })
   @poles.retain(pole => pole.square != square)
+  true
 }
 
 pub fn Game.has_room_for_trapeze(self) -> Bool {
@@ -181,7 +304,7 @@ pub fn Game.is_won(self) -> Bool {
 
 // Returns none once every hint has been shown.
 pub fn Game.take_hint(edit self) -> Hint? {
-  claim @puzzle == old @puzzle and @poles == old @poles
+  claim self == Game { ..old self, hints_shown: @hints_shown }
   claim result == @puzzle.hints.get(old @hints_shown)
   claim @hints_shown == min(old @hints_shown + 1, @puzzle.hints.size)
 

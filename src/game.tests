@@ -2,7 +2,7 @@ import ./sketches { at, poles_at, sample_puzzle }
 
 fn after_placing(sketch: Str) -> Game {
   var game = Game.new(sample_puzzle())
-  for pole in poles_at(sketch) { game.place(pole) }
+  for pole in poles_at(sketch) { _ = game.place(pole) }
   game
 }
 
@@ -21,7 +21,7 @@ test "the only pole of its height moves, but one of a pair has to be taken down 
   expect after_placing("2a1 2b1 2c1") fails :all_in_use
 
   var game = after_placing("2a1 2b1")
-  game.take_down(at("a1"))
+  expect game.take_down(at("a1"))
   expect game.poles == poles_at("2b1") and game.spare(2) == 1
 }
 
@@ -33,7 +33,7 @@ test "one of a pair goes up beside the other, and only when it's asked for" {
 test "a pole takes the place of the one on its square" {
   game = after_placing("2a1 4a1")
   expect game.poles == poles_at("4a1") and game.spare(2) == 2 and game.spare(4) == 0
-  expect after_placing("2a1 2b1 2a1").poles == poles_at("2b1 2a1")
+  expect after_placing("2a1 2b1 2a1") == after_placing("2a1 2b1")
 }
 
 test "the hints are the same wherever the player has put poles, and they end at the answer" {
