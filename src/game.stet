@@ -157,6 +157,8 @@ pub fn Game.take_all_down(edit self) -> Bool {
 // Returns the move that was undone, or none at the plan's start.
 pub fn Game.undo(edit self) -> Move? {
   claim @puzzle == old @puzzle and @hints_shown == old @hints_shown
+  claim @history() == (old self).history()
+  claim @undone.size == (old @undone).size + if result is none { 0 } else { 1 }
 
   step = try @done.pop()
   @undone.push(Step { move: step.move, poles: replace(edit @poles, step.poles) })
@@ -201,9 +203,63 @@ pub fn undo_reverses_redo(before: Game) -> Bool {
 }
 
 // The moves that can be undone and then those that can be redone, in the order they were made.
-pub fn Game.moves(self) -> List<Move> { (@done + @undone.reversed()).map(step => step.move) }
+pub spec fn Game.history(self) -> [Move] { (@done + @undone.reversed()).map(step => step.move) }
+
+pub fn Game.moves(self) -> List<Move> {
+  claim result == @history()
+
+  (@done + @undone.reversed()).map(step => step.move)
+}
 
 pub fn Game.moves_undone(self) -> Size { @undone.size }
+
+// So the moves are all that has to be saved of the poles, the marks and their history.
+pub proof fn moves_settle_the_game(one: Game, other: Game) {
+  require one.puzzle == other.puzzle and one.hints_shown == other.hints_shown
+  require one.history() == other.history() and one.moves_undone() == other.moves_undone()
+  claim one == other
+
+  prove one.done.size == other.done.size
+  prove every i in 0..one.done.size {
+    one.done[i].move == one.history()[i] and other.done[i].move == other.history()[i]
+  }
+
+  prove every i in 0..one.undone.size {
+    one.undone[i].move == one.history()[one.history().size - 1 - i]
+      and other.undone[i].move == other.history()[other.history().size - 1 - i]
+  }
+
+  same_past(one.puzzle.plan, one.done, one.poles, other.done, other.poles)
+  same_future(one.puzzle.plan, one.poles, one.undone, other.undone)
+}
+
+spec fn have_same_moves(one: [Step], other: [Step]) -> Bool {
+  one.size == other.size and every i in 0..one.size { one[i].move == other[i].move }
+}
+
+proof fn same_past(plan: Plan, one: [Step], poles: [Pole], other: [Step], other_poles: [Pole]) {
+  require leads_to(plan, one, poles),
+    leads_to(plan, other, other_poles),
+    have_same_moves(one, other)
+  claim one == other and poles == other_poles
+
+  if one.size > 0 {
+    last = one.size - 1
+    same_past(plan, one[..last], one[last].poles, other[..last], other[last].poles)
+  }
+}
+
+proof fn same_future(plan: Plan, poles: [Pole], one: [Step], other: [Step]) {
+  require goes_on_from(plan, one, poles),
+    goes_on_from(plan, other, poles),
+    have_same_moves(one, other)
+  claim one == other
+
+  if one.size > 0 {
+    last = one.size - 1
+    same_future(plan, one[last].poles, one[..last], other[..last])
+  }
+}
 
 spec fn is_toggled(before: Set<Pole>, after: Set<Pole>, mark: Pole) -> Bool {
   every other: Pole { after.has(other) == (before.has(other) != (other == mark)) }
