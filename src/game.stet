@@ -219,11 +219,6 @@ pub proof fn moves_settle_the_game(one: Game, other: Game) {
   require one.history() == other.history() and one.moves_undone() == other.moves_undone()
   claim one == other
 
-  prove one.done.size == other.done.size
-  prove every i in 0..one.done.size {
-    one.done[i].move == one.history()[i] and other.done[i].move == other.history()[i]
-  }
-
   prove every i in 0..one.undone.size {
     one.undone[i].move == one.history()[one.history().size - 1 - i]
       and other.undone[i].move == other.history()[other.history().size - 1 - i]

@@ -63,7 +63,6 @@ pub fn Work.replay(self, take puzzle: Puzzle) -> Game? {
 
   var game = Game.new(puzzle)
   for index, move in @moves {
-    invariant game.puzzle == old puzzle and game.hints_shown == 0
     invariant game.history() == @moves[..index] and game.moves_undone() == 0
 
     is_move = game.make(move) catch _ { return none }
@@ -71,7 +70,6 @@ pub fn Work.replay(self, take puzzle: Puzzle) -> Game? {
   }
 
   for count in 0..@moves_undone {
-    invariant game.puzzle == old puzzle and game.hints_shown == 0
     invariant game.history() == @moves and game.moves_undone() == count
 
     _ = try game.undo()
@@ -79,7 +77,6 @@ pub fn Work.replay(self, take puzzle: Puzzle) -> Game? {
 
   for count in 0..@hints_shown {
     invariant game.puzzle == old puzzle and game.hints_shown == count
-    invariant game.history() == @moves and game.moves_undone() == @moves_undone
 
     _ = try game.take_hint()
   }
