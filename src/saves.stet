@@ -119,32 +119,40 @@ pub fn Saves.retry(edit self) {
 }
 
 fn Saves.write_or_hold(edit self, held: Held) {
-  @is_failing = not (@folder is some(folder) and is_written(folder, held.change))
-  if @is_failing { @held.push(held) }
+  folder = @folder else return @hold(held)
+  is_written = write(folder, held.change) catch _ { return @hold(held) }
+  if is_written { @is_failing = false }
 }
 
-fn is_written(folder: Path, change: Change) -> Bool {
-  write(folder, change) catch _ { return false }
-  true
+fn Saves.hold(edit self, held: Held) {
+  @held.push(held)
+  @is_failing = true
 }
 
+// Returns false if there was nothing to do.
+//
 // The lock keeps saves and wipes out while `move_cursor` looks and then writes. They share it, so
 // that windows where plans are being played never wait for each other.
-fn write(folder: Path, change: Change) {
+fn write(folder: Path, change: Change) -> Bool {
   if not io.exists(folder) {
-    if change is not :save(_) { return }
+    if change is not :save(_) { return false }
     io.make_folders(folder)
   }
 
   _lock = io.lock("{folder}/", lock_wait, shared: change is not :move_cursor(_))
   name = file_name(change.id())
+  file: Path = "{folder}/{name}"
   match change {
-    :save(played) => io.save("{folder}/{name}", played.to_file())
+    :save(played) => io.save(file, played.to_file())
     :move_cursor(seen) => {
-      if read(folder, name) is :work(found) and found.stamp == seen.stamp {
-        io.save("{folder}/{name}", seen.to_file())
-      }
+      if not (read(folder, name) is :work(found) and found.stamp == seen.stamp) { return false }
+      io.save(file, seen.to_file())
     }
-    :wipe(_) => io.remove("{folder}/{name}")
+    :wipe(_) => {
+      if not io.exists(file) { return false }
+      io.remove(file)
+    }
   }
+
+  true
 }

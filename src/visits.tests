@@ -400,3 +400,23 @@ test "with no folder to save in, play goes on" {
     expect files() == []
   })
 }
+
+test "a wipe that finds nothing isn't a save that succeeded" {
+  on_machine(() => {
+    scenarios.set_disk_fault(:full)
+    expect launch("small 1").press("6nsnay").has("Not saved")
+  })
+}
+
+test "a window that's closed in the middle of a save keeps that move" {
+  on_machine(() => {
+    window = launch("small 1")
+    window.put_up("6a1")
+    scenarios.set_disk_fault(:slow(100ms))
+    window.process.type_text("4")
+    wait(each(50ms, 150ms))
+    window.process.signal(:hup)
+    expect window.process.wait_for_exit(5s) is not none
+    expect look_at("small 1").poles() == "4a1"
+  })
+}
