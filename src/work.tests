@@ -1,3 +1,4 @@
+import codec
 import ./sketches { at, poles_at, sample_puzzle }
 
 const id = PlanId { tent: :small, number: 1 }
@@ -96,4 +97,12 @@ test "whatever work is loaded, all of it is" (actions: List<Action>, moves_undon
   moves = actions.filter_map(action => action.move())
   work = Work { ..sample_work(), moves, moves_undone: moves_undone % 4, hints_shown: hints % 8 }
   if work.replay(sample_puzzle()) is some(game) { expect work_on(game) == work }
+}
+
+// Players keep their work from one version to the next, so this has to go on being read.
+test "a file that the first version saved is read" {
+  hex = "000000000000004caa7753fe883407c60db3518654d85d8ca956d039d161c12afa82ff6ef0a60582df27755900"
+    + "00821905b0c81f902ca43e354f3c371e8e8f093ea16806050082766b73e402c04856000082df2775590000"
+  work = Work.from_file(codec.from_hex(hex) else panic("it's hex")) else panic("it wasn't read")
+  expect work.id == PlanId { tent: :small, number: 2 } and work.moves == [Move.place(pole("5a1"))]
 }

@@ -1,5 +1,7 @@
-// Plays the largest tent to the end in the built program, PROGRAM, on a terminal of its own.
+// Plays the largest tent to the end in the built program, PROGRAM, on a terminal of its own. It's
+// killed on the way, with a pencil mark on every square for every pole.
 import exec
+import io
 import net
 import settings
 import tasks
@@ -20,7 +22,13 @@ fn keys_to_place(pole: Str) -> Text {
   to_corner + to_square + pole[..1]
 }
 
-fn main() {
+// Marks all of a large plan's squares for each of its five heights.
+fn keys_to_mark_all() -> Text {
+  row = "x\x1b[C".repeat(9) + "\x1b[D".repeat(8) + "\x1b[B"
+  (row.repeat(7) + "\x1b[A".repeat(6) + "\t").repeat(5)
+}
+
+fn start_large_1() -> exec.Child {
   program = settings.program("PROGRAM") else panic("PROGRAM isn't set")
   options = exec.Start {
     input: :terminal,
@@ -32,11 +40,36 @@ fn main() {
   }
 
   :started(child) = exec.start("{program} large 1", options) else panic("it didn't start")
+  child
+}
+
+fn mark_all_and_kill() {
+  child = start_large_1()
   terminal = Exec.stream(child, :input) else panic("it has no terminal")
   var screen = tui.Pane.new(80, 24, 0)
   wait_for(terminal, edit screen, "large tent, plan 1")
+  if io.exists("saves") { panic("it made the folder before it was needed") }
   terminal.add("h".bytes)
   wait_for(terminal, edit screen, "Hint 1: ▲8 would lift the roof too high")
+  terminal.add((keys_to_mark_all() + "h").bytes)
+  wait_for(terminal, edit screen, "Hint 2:")
+  _ = exec.stop(child, :kill, 10s)
+}
+
+fn main() {
+  mark_all_and_kill()
+  child = start_large_1()
+  terminal = Exec.stream(child, :input) else panic("it has no terminal")
+  var screen = tui.Pane.new(80, 24, 0)
+  wait_for(terminal, edit screen, "Welcome back.")
+
+  // There are no more than the 315 marks to undo and redo.
+  terminal.add("u".repeat(316).bytes)
+  wait_for(terminal, edit screen, "Nothing to undo.")
+  terminal.add("r".repeat(316).bytes)
+  wait_for(terminal, edit screen, "Nothing to redo.")
+  if not screen.frame(0).text().contains("[ x]") { panic("the last mark isn't back") }
+
   for pole in ["8i7", "7i4", "6c3", "5f1", "5d5", "4d7"] { terminal.add(keys_to_place(pole).bytes) }
   wait_for(terminal, edit screen, "The tent is up!")
 
