@@ -35,13 +35,13 @@
 - u undoes the last move, whole, as far back as the plan's start, and r redoes it. Only a new move ends what could be redone.
 - Both put the cursor on that move's square, and pick the pole that it placed, took down or marked. c is one move, and neither it nor undoing or redoing it changes the cursor or the picked pole.
 - Hints that I've taken stay taken. Undoing the winning move leaves the tent unfinished.
-- With no move to undo or redo, the game says "Nothing to undo." or "Nothing to redo." until the next key, unless the tent is up.
+- With no move to undo or redo, the game says "Nothing to undo." or "Nothing to redo.", unless the tent is up.
 
 ### Saving
 - Each size and number keeps its own poles, pencil marks, hints taken, cursor, picked pole, and all that can be undone and redone.
 - To play a plan is to move, undo, redo or take a hint. It's saved each time, and on leaving. A plan that I never played isn't saved.
 - Work goes in the folder that BIGTOP_SAVES names or, if that's unset or empty, in .local/state/bigtop under my home folder. The folder is made when needed, and nothing is written elsewhere.
-- If saving fails, play goes on, and the top line shows "Not saved" until a save succeeds. The window holds on to that work, even if I go to another plan, and tries again at each save and on leaving.
+- If saving fails, play goes on, and the top line shows "Not saved" until a save succeeds. The window holds on to that work, even if I go to another plan, and tries again at each save and on leaving, unless another window has played that plan since.
 - On the same plan in two windows, the last save wins, whole, and leaving a window where I played is a save. Where I haven't played since I opened the plan, leaving saves the cursor and the picked pole, unless a window where I did play has saved or wiped it since.
 
 ### Coming back

@@ -2,8 +2,8 @@
 A deduction puzzle for the terminal. Before daybreak, you have to raise a circus tent from a ground plan that gives only a few roof heights. Canvas drops one unit for each step from a pole, along rows and columns, and the highest support wins. Put up every pole so that the roof meets each measurement (`=4`), the trapeze has room (`≥3`) and the ring (`░`) stays clear. A side view rises as you work.
 
     stet build
-    tmp/main             # a small tent: 3 poles on 6 by 6
-    tmp/main medium      # 4 poles on 7 by 7
+    tmp/main             # your last unfinished plan, or a new small one: 3 poles on 6 by 6
+    tmp/main medium      # your last unfinished medium plan, or a new one: 4 poles on 7 by 7
     tmp/main large 1     # 6 poles on 9 by 7, and plan number 1
 
 It needs a UTF-8 terminal of at least 80 by 24. Color helps, but isn't needed.
@@ -23,8 +23,13 @@ It needs a UTF-8 terminal of at least 80 by 24. Color helps, but isn't needed.
 | ? | Show the rules |
 | q | Quit |
 
+## Your work is kept
+Each size and number keeps its own poles, pencil marks, hints, cursor, picked pole, and all that can be undone and redone. It's saved whenever you move, undo, redo or take a hint, and when you leave. It goes in the folder that `BIGTOP_SAVES` names, or else in `~/.local/state/bigtop`, in a file such as `large-1.work`.
+
+If saving fails, you can play on, and the top line shows "Not saved" until a save succeeds. Damaged work is never loaded: that plan starts afresh when you open it by number, and says so. With one plan in two windows, the last save wins, but a window where you only looked never overwrites one where you played.
+
 ## What's proved
-The proofs are about the game's state. They stop where it's turned into characters and sentences, and where keys are turned into moves.
+The proofs are about the game's state. They stop where it's turned into characters and sentences, where keys are turned into moves, and where work goes to and from the disk.
 
 - **The roof.** Its height on a square is exactly the greatest that any pole gives it, and never below the ground.
 - **The plans.** No plan that's dealt has a second solution, counting equal poles as interchangeable, and no pole of its solution is on a measured square. It has a trapeze, which is over the ring and needs a height of at least 3.
@@ -33,6 +38,8 @@ The proofs are about the game's state. They stop where it's turned into characte
 - **The crosses.** Until the tent is up, each request takes the next hint, or says that they've run out. While that answer is showing, or the picked pole is still to be placed, the squares that get a hint's cross for it are just those that the hints taken so far rule out. After the last hint, that's every square outside the ring but those where a pole of its height belongs.
 - **Placing a pole.** No pole gets into the ring or onto another's square, and only the given poles are used. A pole goes up exactly when its square is on the ground and outside the ring, and it's spare, the only one of its height or already there. No other goes up, and none comes down but the one that it replaces and, if it moves, itself. A refusal changes nothing, and its reason is true.
 - **Winning.** The game counts as won exactly when the given poles are all up, the ring is clear, the trapeze has room and every measurement is met.
+- **Undo and redo.** The poles and pencil marks are always just what the moves that haven't been undone make of an empty ground. Undo gives exactly those from before a move, and redo exactly those from after it. Neither changes the hints taken. Each does nothing only when there's no move for it, and a new move ends what could be redone.
+- **Loading work.** Decoding a file and replaying its moves never panic, whatever it holds. Work is loaded whole or not at all, and gives only a position that legal moves lead to, with the cursor on the ground and one of the plan's poles picked. If the work that was recorded from a game is loaded, it gives that very game, with its hints and all that can be undone and redone.
 
 ## What's checked as each plan is made
 The generator throws away a plan that fails any of these, and it's proved that none gets past.
@@ -49,9 +56,11 @@ The search for measurements to weigh together has no proof, so each group that i
 - That no pole or pencil mark hides a hint's cross, and that no text has the color of its background, in 16 colors or 256.
 - That the side view of a finished tent has the heights of its poles and its roof.
 - The hints' sentences. The tests check each distance, square, pole and count in them against the plan on the screen.
-- The keys, the order of the hints and all else that's drawn. After generated keys, the poles, roof heights, signs and win on the screen are compared with a plain model.
+- The keys, the order of the hints and all else that's drawn. After generated keys, including u, r and c, the poles, marks, cursor, picked pole, roof heights, signs and win on the screen are compared with a plain model.
+- That good work is read back and accepted, and that a file is refused if it's cut short or has a bit changed. Garbling is caught by a 32-bit checksum.
+- When work is saved, which plan opens, the list under n and starting again. The tests run the real `main` in several windows on a simulated disk, with kills, signals and a full disk, and cut the power during a save.
 
-The tests also compare plans and hints with a separate solver that tries every arrangement, and play a large tent to the end in the built program.
+The tests also compare plans and hints with a separate solver that tries every arrangement, and play a large tent to the end in the built program, which they kill on the way.
 
 ## The code
 | In src/ | What it has |
@@ -60,6 +69,8 @@ The tests also compare plans and hints with a separate solver that tries every a
 | deduce | The hints, with their lemmas in proofs/ |
 | reasons | What it takes for a hint's reason to be true |
 | puzzle, generate | Plans that have one solution, and how they're made |
-| game, app | The player's poles and hints, and the state of the interface |
+| game, app | The player's poles, marks, hints and moves, and the state of the interface |
+| work, saves | A plan's work as it's saved, and the folder that holds it |
+| visits | Opening a plan, saving it as it's played, and leaving it |
 | view, words | The screen, its keys and its sentences |
 | ground_view, side_view, skyline, paints | The two pictures |
