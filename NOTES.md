@@ -1,7 +1,7 @@
 # Notes
 
 ## Open questions
-- **May a window where I haven't played start a plan again?** Such a window never overwrites one where I did play, but n, a and y ask for the wipe outright. Here it wipes the plan, whichever window saved it.
+- **Should u after t also rub out marks that were there before t?** The ticket says that u "leaves all of those squares unmarked again", but some may already have been marked, by x or by t on another measurement, and rule 7 says that undo gives exactly the marks that I had. Here rule 7 wins: u rubs out only the marks that t added.
 
 ## Rules that must always hold
 1. The roof on every square is exactly the greatest height that any pole gives it, and never below the ground.
@@ -13,6 +13,8 @@
 7. Undo gives me exactly the poles and marks that I had before a move, and redo exactly those after it.
 8. I come back to exactly the work that I left, whatever I did on other plans.
 9. No saved work, however damaged, crashes the game or gives me a position that I couldn't reach by playing.
+10. t never marks a square for a pole that belongs there.
+11. t on a printed roof height marks, for each of the plan's poles, just the squares outside the ring from which it would lift the roof there above that height. It never rubs a mark out, and never puts up or takes down a pole.
 
 ## Other rules
 - Distance is counted along rows and columns, so a diagonal neighbour is two squares away.
@@ -30,10 +32,16 @@
 - A size and a number always give the same plan, in every version, and the top line shows both.
 - In a window under 80 by 24, the game waits, and only q works.
 
+### Pencilling in a measurement
+- t works on a roof height in the ring too, for poles that are up as well as spare ones, and on squares that have a pole. Like x, it works while the tent is up, though marks are hidden then.
+- Its marks are ordinary pencil marks. It takes no hint, and changes neither the cursor nor the picked pole.
+- With no mark to add, it says "Nothing more to mark here." On a square with no roof height, the trapeze's included, it says "Press t on a roof height, such as =4." Neither is a move. Both go away as other refusals do, and neither shows while the tent is up.
+
 ### Undo
 - A move is a key that changes the poles or pencil marks. Refusals, hints, placing a pole where it already stands and c on an empty ground aren't moves.
 - u undoes the last move, whole, as far back as the plan's start, and r redoes it. Only a new move ends what could be redone.
 - Both put the cursor on that move's square, and pick the pole that it placed, took down or marked. c is one move, and neither it nor undoing or redoing it changes the cursor or the picked pole.
+- t is one move. Undoing or redoing it puts the cursor on the measurement, and leaves the picked pole alone.
 - Hints that I've taken stay taken. Undoing the winning move leaves the tent unfinished.
 - With no move to undo or redo, the game says "Nothing to undo." or "Nothing to redo.", unless the tent is up.
 
@@ -50,4 +58,5 @@
 - "Played last" goes by the computer's clock. Opening a plan, or leaving it, doesn't count as playing it.
 - In the box that n opens, s, m and l deal a plan with no saved work, and 1 to 5 open the other unfinished plans, last played first.
 - There, a asks whether to start the present plan again. Then y wipes all its work, as if I had never played it, and Esc goes back to the game.
+- n, a and y wipe a plan from any window, even one where I haven't played it, and whichever window saved it.
 - Saved work that's cut short, garbled or impossible for its plan is never loaded, even in part, and that plan is passed over in the list and when I give no number. Opened by number, it starts afresh and says that its work couldn't be read. The damaged file stays until I play that plan or start it again.
