@@ -26,7 +26,7 @@ It needs a UTF-8 terminal of at least 80 by 24. Color helps, but isn't needed.
 ## Your work is kept
 Each size and number keeps its own poles, pencil marks, hints, cursor, picked pole, and all that can be undone and redone. It's saved whenever you move, undo, redo or take a hint, and when you leave. It goes in the folder that `BIGTOP_SAVES` names, or else in `~/.local/state/bigtop`, in a file such as `large-1.work`.
 
-If saving fails, you can play on, and the top line shows "Not saved" until a save succeeds. Damaged work is never loaded: that plan starts afresh when you open it by number, and says so. With one plan in two windows, the last save wins, but a window where you only looked never overwrites one where you played.
+If saving fails, you can play on, and the top line shows "Not saved" until a save succeeds. Damaged work is never loaded: that plan starts afresh when you open it by number, and says so. With one plan in two windows, the last save wins, but a window where you only looked never overwrites one where you played. Starting a plan again wipes it from any window.
 
 ## What's proved
 The proofs are about the game's state. They stop where it's turned into characters and sentences, where keys are turned into moves, and where work goes to and from the disk.

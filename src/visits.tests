@@ -279,6 +279,17 @@ test "starting again wipes all of a plan's work, but only after y" {
   })
 }
 
+test "a window where I haven't played wipes what another has saved" {
+  on_machine(() => {
+    if each(true, false) { play("small 1", "4a1") }
+    idle = launch("small 1")
+    play("small 1", "6f2")
+    _ = idle.press("nay")
+    idle.quit()
+    expect files() == [] and look_at("small 1").poles() == ""
+  })
+}
+
 test "starting again makes no folder, and nothing fails" {
   on_machine(() => {
     expect not launch("small 1").press("nay").has("Not saved")
