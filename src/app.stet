@@ -141,6 +141,7 @@ fn App.point_at(edit self, move: Move) {
     :place(pole) | :take_down(pole) | :mark(pole) =>
       (@cursor, @in_hand) = (pole.square, pole.height)
     :take_all_down => {}
+    :pencil_in(square) => @cursor = square
   }
 
   @message = :welcome

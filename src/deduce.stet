@@ -131,6 +131,11 @@ pub fn overshoots(pole: Pole, measurement: Measurement) -> Bool {
   measurement.kind is :roof and pole.lift(measurement.square) > measurement.height
 }
 
+// Each of the plan's poles, on each square outside the ring where it would overshoot this.
+pub fn too_tall_for(plan: Plan, measurement: Measurement) -> List<Pole> {
+  all_spots(plan).filter(spot => overshoots(spot, measurement))
+}
+
 fn is_too_tall(plan: Plan, pole: Pole) -> Bool {
   plan.measurements.any(measurement => overshoots(pole, measurement))
 }

@@ -1,14 +1,16 @@
 // One puzzle, and the player's work on it. This module knows nothing about the screen.
 import ./canvas { Height, Pole, Square, roof_height }
-import ./deduce { Hint }
-import ./plan { Plan, count_of, is_pitched_on, solves }
+import ./deduce { Hint, too_tall_for }
+import ./plan { Plan, count_of, is_on_ground, is_pitched_on, solves }
 import ./puzzle { Puzzle }
 
 // A change to the poles or the pencil marks. `mark` rubs the mark out if it's already there.
-pub type Move = place(Pole) | take_down(Pole) | mark(Pole) | take_all_down
+// `pencil_in` marks wherever a pole would be too tall for the roof height printed on that square.
+pub type Move = place(Pole) | take_down(Pole) | mark(Pole) | take_all_down | pencil_in(Square)
 
-// A move, with the poles that undoing or redoing it brings back.
-data Step { move: Move, poles: List<Pole> }
+// A move, with the poles that undoing or redoing it brings back. `pencilled` has the marks that a
+// `pencil_in` added, and not those that were already there, which undoing it has to leave.
+data Step { move: Move, poles: List<Pole>, pencilled: List<Pole> = [] }
 
 pub type Game {
   pub readonly puzzle: Puzzle,
@@ -46,7 +48,7 @@ spec fn is_move(plan: Plan, before: [Pole], move: Move, after: [Pole]) -> Bool {
     }
     :take_down(pole) =>
       before.has(pole) and after == before.filter(other => other.square != pole.square)
-    :mark(_) => after == before
+    :mark(_) | :pencil_in(_) => after == before
     :take_all_down => not before.is_empty() and after.is_empty()
   }
 }
@@ -72,6 +74,7 @@ spec fn Step.fits(self, plan: Plan) -> Bool {
   is_pitched_on(plan, @poles) and are_given(plan, @poles) and match @move {
     :place(pole) | :take_down(pole) | :mark(pole) => plan.can_point_at(pole)
     :take_all_down => true
+    :pencil_in(square) => is_on_ground(plan, square)
   }
 }
 
@@ -125,6 +128,7 @@ pub fn Game.make(edit self, move: Move) -> Bool {
     :take_down(pole) => succeeds and result == (old @poles).has(pole) and not @poles.has(pole)
     :mark(mark) => succeeds and result == @puzzle.plan.can_point_at(mark)
     :take_all_down => succeeds and @poles.is_empty() and result == not (old @poles).is_empty()
+    :pencil_in(_) => succeeds and @poles == old @poles
   }
 
   match move {
@@ -132,6 +136,7 @@ pub fn Game.make(edit self, move: Move) -> Bool {
     :take_down(pole) => @poles.has(pole) and @take_down(pole.square)
     :mark(mark) => @toggle_mark(mark)
     :take_all_down => @take_all_down()
+    :pencil_in(square) => @pencil_in(square)
   }
 }
 
@@ -148,6 +153,15 @@ pub fn Game.toggle_mark(edit self, mark: Pole) -> Bool {
   true
 }
 
+pub fn Game.pencil_in(edit self, square: Square) -> Bool {
+  measurement = @puzzle.plan.roof_measurement_on(square) else return false
+  pencilled = too_tall_for(@puzzle.plan, measurement).filter(mark => not @pencil_marks.has(mark))
+  if pencilled.is_empty() { return false }
+  @pencil_marks.extend(pencilled)
+  record(edit @done, edit @undone, Step { move: :pencil_in(square), poles: @poles, pencilled })
+  true
+}
+
 pub fn Game.take_all_down(edit self) -> Bool {
   if @poles.is_empty() { return false }
   record(edit @done, edit @undone, Step { move: :take_all_down, poles: replace(edit @poles, []) })
@@ -161,8 +175,9 @@ pub fn Game.undo(edit self) -> Move? {
   claim @undone.size == (old @undone).size + if result is none { 0 } else { 1 }
 
   step = try @done.pop()
-  @undone.push(Step { move: step.move, poles: replace(edit @poles, step.poles) })
+  @undone.push(Step { ..step, poles: replace(edit @poles, step.poles) })
   if step.move is :mark(mark) { toggle(edit @pencil_marks, mark) }
+  for mark in step.pencilled { @pencil_marks.swap_remove(mark) }
   step.move
 }
 
@@ -170,8 +185,9 @@ pub fn Game.redo(edit self) -> Move? {
   claim @puzzle == old @puzzle and @hints_shown == old @hints_shown
 
   step = try @undone.pop()
-  @done.push(Step { move: step.move, poles: replace(edit @poles, step.poles) })
+  @done.push(Step { ..step, poles: replace(edit @poles, step.poles) })
   if step.move is :mark(mark) { toggle(edit @pencil_marks, mark) }
+  @pencil_marks.extend(step.pencilled)
   step.move
 }
 

@@ -43,3 +43,22 @@ test "the hints are the same wherever the player has put poles, and they end at 
   expect hints == deduce.deduce(game.puzzle.plan, 2).hints
   expect game.squares_left(4) == [at("d1")] and game.squares_left(2) == [at("b3"), at("f3")]
 }
+
+test "a roof height is pencilled in for every pole, outside the ring and under poles too" {
+  var game = after_placing("4a1")
+  expect game.pencil_in(at("a1")) and game.poles == poles_at("4a1")
+  expect game.pencil_marks == Set.of(poles_at("4a1 4b1 4c1 4a2 4b2 4a3 2a1"))
+
+  before = copy game
+  expect not game.pencil_in(at(each("a1", "c1", "b1", "d2", "g1"))) and game == before
+}
+
+test "undoing that leaves the marks that were there before it" {
+  var game = after_placing("")
+  expect game.toggle_mark(poles_at("4b1")[0]) and game.pencil_in(at("c1"))
+  expect game.pencil_in(at("a1"))
+  after = copy game
+  expect game.undo() == Move.pencil_in(at("a1"))
+  expect game.pencil_marks == Set.of(poles_at("4b1 4c1"))
+  expect game.redo() == Move.pencil_in(at("a1")) and game == after
+}

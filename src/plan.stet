@@ -57,6 +57,11 @@ pub fn Plan.can_point_at(self, pole: Pole) -> Bool {
   @has_square(pole.square) and @stock.has(pole.height)
 }
 
+// The roof height that's printed on a square. The trapeze's height isn't one.
+pub fn Plan.roof_measurement_on(self, square: Square) -> Measurement? {
+  @measurements.first_where(each => each.square == square and each.kind is :roof)
+}
+
 // Every square of the ground, in reading order.
 pub fn Plan.squares(self) -> List<Square> {
   claim every square: Square {

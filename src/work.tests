@@ -9,8 +9,20 @@ fn pole(sketch: Str) -> Pole { poles_at(sketch)[0] }
 // there's no 3. The first three are its answer.
 const poles = ["4d1", "2b3", "2f3", "4b3", "2a1", "2c2", "4g1", "3a1"]
 
+// As many squares to pencil in. All but the last two have a roof height.
+const squares = ["a1", "c1", "a3", "a4", "b4", "f4", "d2", "g1"]
+
 type Which = Int where 0 <= it < poles.size
-type Action = place(Which) | take_down(Which) | mark(Which) | take_all_down | undo | redo | hint
+
+type Action =
+  | place(Which)
+  | take_down(Which)
+  | mark(Which)
+  | take_all_down
+  | pencil_in(Which)
+  | undo
+  | redo
+  | hint
 
 fn Action.move(self) -> Move? {
   match self {
@@ -18,6 +30,7 @@ fn Action.move(self) -> Move? {
     :take_down(which) => Move.take_down(pole(poles[which]))
     :mark(which) => Move.mark(pole(poles[which]))
     :take_all_down => Move.take_all_down
+    :pencil_in(which) => Move.pencil_in(at(squares[which]))
     :undo | :redo | :hint => none
   }
 }
@@ -43,7 +56,16 @@ fn work_on(game: Game) -> Work {
 
 // It has every kind of move, and one to redo.
 fn sample_work() -> Work {
-  work_on(game_after([:mark(5), :place(0), :take_all_down, :place(1), :take_down(1), :undo, :hint]))
+  work_on(game_after([
+    :mark(5),
+    :pencil_in(0),
+    :place(0),
+    :take_all_down,
+    :place(1),
+    :take_down(1),
+    :undo,
+    :hint,
+  ]))
 }
 
 test "any game comes back from its file as it was, with its history" (actions: List<Action>) {
@@ -78,12 +100,19 @@ test "work with a move that can't be made is refused, even if the move was undon
   expect work.replay(sample_puzzle()) is none
 }
 
+test "so is work that pencils in a square with no roof height, or with nothing more to mark" {
+  var work = work_on(game_after([:pencil_in(0)]))
+  work.moves.push(:pencil_in(at(each("a1", "c1", "b1", "d2", "g1"))))
+  work.moves_undone = each(0, 1, 2)
+  expect work.replay(sample_puzzle()) is none
+}
+
 test "work is refused if any other part is impossible" {
   work = sample_work()
   expect work.replay(sample_puzzle()) is not none
   impossible = each(
     Work { ..work, moves: [:take_all_down], moves_undone: 0 },
-    Work { ..work, moves_undone: each(6, 1 << 48) },
+    Work { ..work, moves_undone: each(work.moves.size + 1, 1 << 48) },
     Work { ..work, hints_shown: each(sample_puzzle().hints.size + 1, 1 << 48) },
     Work { ..work, cursor: at(each("g1", "a5")) },
     Work { ..work, in_hand: each(0, 3) },
