@@ -17,6 +17,7 @@ It needs a UTF-8 terminal of at least 80 by 24. Color helps, but isn't needed.
 | Backspace, Delete | Take a pole down |
 | c | Take down every pole, as one move. The pencil marks stay |
 | x | Mark a square as wrong for the picked pole, or rub the mark out |
+| t | On a roof height such as `=4`, mark every square outside the ring from which a pole would lift the roof there too high, for all of the poles. It's one move |
 | u, r | Undo the last move, or redo it. Hints stay taken |
 | h | Take a hint. Move onto one of its crosses to see why that square is out |
 | n | Take a new plan (s, m, l), go back to an unfinished one (1 to 5), or wipe this one and start it again (a, then y) |

@@ -17,6 +17,8 @@ pub type Message =
   | refused(Refusal, Height)
   | nothing_to_undo
   | nothing_to_redo
+  | nothing_to_mark
+  | no_roof_height
   | hint(Hint)
   | out_of_hints
 
@@ -122,6 +124,17 @@ pub fn App.toggle_pencil_mark(edit self) {
   @forget_refusal()
 }
 
+pub fn App.pencil_in(edit self) {
+  if @game.pencil_in(@cursor) {
+    @note_play()
+    @forget_refusal()
+  } else if @plan().roof_measurement_on(@cursor) is none {
+    @message = :no_roof_height
+  } else {
+    @message = :nothing_to_mark
+  }
+}
+
 fn App.note_play(edit self) {
   (@is_played_here, @is_save_due) = (true, true)
   if @message is :welcome_back | :unreadable { @message = :welcome }
@@ -221,5 +234,9 @@ pub fn App.move_canvas(edit self) {
 }
 
 fn App.forget_refusal(edit self) {
-  if @message is :refused(_, _) | :nothing_to_undo | :nothing_to_redo { @message = :welcome }
+  match @message {
+    :refused(_, _) | :nothing_to_undo | :nothing_to_redo | :nothing_to_mark | :no_roof_height =>
+      @message = :welcome
+    :welcome | :welcome_back | :unreadable | :hint(_) | :out_of_hints => {}
+  }
 }

@@ -206,3 +206,103 @@ test "the winning move can be undone, and so can c, which leaves the pencil mark
   expect restored.poles() == "4d1 6f2 3b6" and restored.message().starts_with("The tent is up!")
   expect restored.cursor() == at("c6") and restored.in_hand() == 6
 }
+
+// The marks of each height in turn, from the one in hand, which is in hand again afterwards.
+fn Player.marks(edit self) -> List<Text> {
+  var marks = List<Text>()
+  for _ in Set.of(@press("").plan().stock) {
+    marks.push(@press("").marks())
+    _ = @press("\t")
+  }
+
+  marks
+}
+
+// What t on a1 marks in small 1, for the 6, the 4 and the 3.
+const marks_from_a1: List<Text> = [
+  "a1 b1 c1 d1 e1 a2 b2 a3 b3 a4 b4 a5",
+  "a1 b1 c1 a2 b2 a3",
+  "a1 b1 a2",
+]
+
+test "t marks where each pole is too tall, and keeps the cursor, the picked pole and the hints" {
+  var player = Player.new(App.deal(:small, 1))
+  screen = player.press("t")
+  expect screen.cursor() == at("a1") and screen.in_hand() == 6
+  expect player.marks() == marks_from_a1
+  expect player.press("h").message().starts_with("Hint 1:")
+}
+
+test "t is one move, and undoing or redoing it goes to the measurement with the same pole" {
+  var player = Player.new(App.deal(:small, 1))
+  _ = player.press("t")
+  undone = player.press_on(at("f6"), "\tu")
+  expect undone.cursor() == at("a1") and undone.in_hand() == 4 and player.marks() == ["", "", ""]
+  expect player.press("u").message() == "Nothing to undo."
+
+  redone = player.press_on(at(each("a1", "f6")), "r")
+  expect redone.cursor() == at("a1") and redone.in_hand() == 4
+  _ = player.press("\t\t")
+  expect player.marks() == marks_from_a1
+}
+
+test "u after t leaves a mark that I had made myself" {
+  var player = Player.new(App.deal(:small, 1))
+  _ = player.press(">x<t")
+  expect player.marks() == marks_from_a1
+  _ = player.press("u")
+  expect player.marks() == ["b1", "", ""]
+}
+
+test "a second t has nothing to mark, and x rubs out what the first one marked" {
+  var player = Player.new(App.deal(:small, 1))
+  _ = player.press_on(at("e2"), "t")
+  expect player.marks() == ["e2", "", ""]
+  expect player.press("t").message() == "Nothing more to mark here."
+  expect player.marks() == ["e2", "", ""]
+  expect player.press("x").marks() == "" and player.press("t").marks() == "e2"
+}
+
+test "t is refused where there's no roof height, and that's no move" {
+  var player = Player.new(App.deal(:small, 1))
+  _ = player.press_on(at("b1"), "4u")
+  for square in ["b1", "c2"] {
+    expect player.press_on(at(square), "t").message() == "Press t on a roof height, such as =4."
+    expect player.marks() == ["", "", ""]
+  }
+
+  expect player.press("r").poles() == "4b1"
+}
+
+test "t's refusals go away as others do" {
+  var player = Player.new(App.deal(:small, 1)), other = Player.new(App.deal(:small, 1))
+  (start, key) = (each("t", "t>"), each("v", "\t", "x", "c", "4", " ", "\x7f", "u", "r", "h"))
+  expect player.press(start + "t" + key).message() == other.press(start + "9" + key).message()
+}
+
+test "t ends a refusal, but leaves a hint showing, as x does" {
+  var player = Player.new(App.deal(:small, 1))
+  expect player.press("9t").message().starts_with("Place every pole")
+  expect player.press_on(at("e2"), "ht").message().starts_with("Hint 1:")
+}
+
+test "neither of t's refusals shows while the tent is up, or once it's down again" {
+  var player = Player.new(App.deal(:small, 1))
+  for pole in poles_at("6f2 4d1 3b6") { _ = player.press_on(pole.square, "{pole.height}") }
+  expect player.press_on(at(each("a1", "b1")), "tt").message().starts_with("The tent is up!")
+  expect player.press(each("c", "uu", "6\x7f")).message().starts_with("Place every pole")
+}
+
+test "nine presses of t make the 173 marks of large 1" {
+  var player = Player.new(App.deal(:large, 1))
+  for square in "d1 e1 h2 a3 g5 b6 d6 e6 b7".words() { _ = player.press_on(at(square), "t") }
+  expect player.marks().map(marks => marks.words().count()) == [53, 50, 39, 22, 9]
+
+  for (key, expected) in [("", "i7"), ("\t", "i4 i6 h7 i7")] {
+    screen = player.press(key)
+    ring = screen.plan().ring
+    left =
+      screen.squares().filter(square => not ring.has(square) and not screen.is_pencilled(square))
+    expect left.map(square => square.name()).join(" ") == expected
+  }
+}

@@ -127,6 +127,11 @@ pub fn Screen.is_pencilled(self, square: Square) -> Bool {
   (@upper(square) + @lower(square)).has('x')
 }
 
+// Those squares in reading order, as in "a1 b1".
+pub fn Screen.marks(self) -> Text {
+  @squares().filter(square => @is_pencilled(square)).map(square => square.name()).join(" ")
+}
+
 // A hint's cross, wherever in the square it is.
 pub fn Screen.cross_on(self, square: Square) -> Char? {
   (@upper(square) + @lower(square)).char_list().first_where(char => char is '×' | '✗')

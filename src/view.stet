@@ -108,6 +108,7 @@ fn handle_keys(edit app: App) {
   if ui.is_pressed(:backspace) or ui.is_pressed(:delete) { app.take_down() }
   if ui.is_pressed(:char('h'), mods: :ctrl) { app.take_down() }  // some terminals' Backspace
   if ui.is_pressed(:char('x')) { app.toggle_pencil_mark() }
+  if ui.is_pressed(:char('t')) { app.pencil_in() }
   if ui.is_pressed(:char('c')) { app.take_all_down() }
   if ui.is_pressed(:char('u')) { app.undo() }
   if ui.is_pressed(:char('r')) { app.redo() }

@@ -102,7 +102,7 @@ test "in a small window the game waits, and it's as it was when the window grows
   before = render(edit session, edit app).text()
 
   session.resize(each((79, 24), (80, 23)))
-  press(edit session, each("4", " ", "<", "\t", "x", "h", "ns", "?"))
+  press(edit session, each("4", " ", "<", "\t", "x", "t", "h", "ns", "?"))
   expect render(edit session, edit app).text().starts_with("The tent needs a window")
   session.resize((80, 24))
   expect render(edit session, edit app).text() == before
@@ -143,7 +143,7 @@ test "a cross shows under the cursor on a terminal that has 16 colors" {
 
 test "nothing is drawn in the color of its background" (choices: List<u8>, starts_won: Bool) {
   set_time_limit(120s)
-  keys = "<>^v\t 24xh".char_list()
+  keys = "<>^v\t 24xth".char_list()
   var player = Player.new(App.new(sample_puzzle()))
   _ = player.press(if starts_won { winning_keys } else { "" })
   for choice in choices.first_items(20) {
@@ -324,13 +324,14 @@ test "the game is untouched while the offer is open, and Esc goes back to it" {
 test "? shows all of the rules, until Esc" {
   screen = screen_after("?")
   expect words.rules.lines().all(line => screen.contains(line))
-  expect screen_after("?4\x1b") == screen_after("")
+  expect screen.contains("t       on a roof height")
+  expect screen_after("?4t\x1b") == screen_after("")
 }
 
 test "the list of keys fits" { expect screen_after("").contains(key_list) }
 
 test "no run of keys panics, or loses the cursor or the pole in hand" (choices: List<u8>) {
-  keys = "<>^v\t \r\x7f1234xhurc?".char_list()
+  keys = "<>^v\t \r\x7f1234xthurc?".char_list()
   app = app_after(choices.first_items(30).map(choice => "{keys[choice % keys.size]}").join(""))
   expect app.plan().squares().has(app.cursor) and app.plan().stock.has(app.in_hand)
 }

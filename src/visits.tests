@@ -40,6 +40,11 @@ fn Window.put_up(self, sketch: Str) {
   for word in sketch.words() { _ = @press_on(word[1..], word[..1]) }
 }
 
+// The marks for each height. No tent has more than six.
+fn Window.marks(self) -> Map<Int, Text> {
+  Map.of(List.filled_by(6, _ => @press("\t")), screen => (Int(screen.in_hand()), screen.marks()))
+}
+
 fn Window.quit(self) {
   @process.type_text("q")
   expect @process.wait_for_exit(5s) == 0
@@ -82,6 +87,22 @@ test "a killed game comes back with its poles, marks, hints, and all to undo and
   })
 }
 
+test "t works in the ring and under a pole, and a killed game comes back with its marks" {
+  on_machine(() => {
+    killed = launch("medium 1")
+    killed.put_up("7g7")
+    expect killed.press_on("f6", "t").poles() == "7g7"
+    marks = killed.marks()
+    expect marks[4] == "g5 g6 e7 f7 g7" and marks[5] == "f3 g4 g5 c6 g6 d7 e7 f7 g7"
+    expect marks[7].words().count() == 23 and marks[7].contains("g7")
+    killed.process.signal(:kill)
+
+    window = launch("medium 1")
+    expect window.screen().poles() == "7g7" and window.marks() == marks
+    expect window.press("<u").cursor() == at("f6") and window.marks().all((_, left) => left == "")
+  })
+}
+
 test "each way of playing is saved at once" {
   on_machine(() => {
     key = each("r", "u", "3", " ", "x", "c", "h", "<\x7f", "< ")
@@ -120,7 +141,7 @@ test "however the game is left, it keeps the cursor and the picked pole" {
 test "a plan that was never played isn't saved" {
   on_machine(() => {
     window = launch("small 1")
-    _ = window.press("ur9c\x7f\t>>v6?\r")
+    _ = window.press("ur9c\x7f\t>>v6t?\r")
     window.quit()
     expect files() == [] and not scenarios.main_host().edit_disk(disk => disk.is_folder("saves"))
     expect look_at("small 1").message().starts_with("Place every pole")

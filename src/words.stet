@@ -25,6 +25,7 @@ pub const rules = """
   Tab     pick another pole        Space  put that pole up, or lift one
   x       mark a square as wrong   h      rule out squares, and say why
   u, r    undo or redo a move      c      take down every pole
+  t       on a roof height, mark where each pole is too tall for it
   n       take a new plan, go back to one, or start this one again
   Crosses are for the picked pole. Move onto a hint's cross to see why.
   Your work is saved as you play. Press Esc to go back.
@@ -41,6 +42,8 @@ pub fn message(app: App) -> Text {
     :unreadable => "This plan's saved work couldn't be read, so it starts afresh."
     :nothing_to_undo => "Nothing to undo."
     :nothing_to_redo => "Nothing to redo."
+    :nothing_to_mark => "Nothing more to mark here."
+    :no_roof_height => "Press t on a roof height, such as =4."
     :hint(hint) => "Hint {app.game.hints_shown}: {because(hint)} {outcome(hint, app.game)}"
     :out_of_hints => {
       "There's nothing more to rule out. Pick each pole with Tab, and put it on a square outside "
