@@ -4,12 +4,12 @@ import ./screens { Player, Screen }
 import ./sketches { at, poles_at, sample_puzzle }
 
 // With few squares, the keys often meet a pole. The sample's ring has c2, and its answer the last
-// three.
-const squares = ["a1", "b1", "c2", "d1", "b3", "f3"]
+// three. The first two have roof heights, which some poles are too tall for at once.
+const squares = ["a1", "a3", "b1", "c2", "d1", "b3", "f3"]
 
 type Which = Int where 0 <= it < squares.size
 type Digit = Int where 2 <= it <= 4
-type Key = digit(Digit) | space | backspace | tab | mark | hint | undo | redo | clear
+type Key = digit(Digit) | space | backspace | tab | mark | pencil_in | hint | undo | redo | clear
 data Step { square: Which, key: Key }
 
 // All that there was after a move, and the pole that the move was about.
@@ -47,6 +47,28 @@ fn Model.toggle_mark(edit self, mark: Pole) {
   if @marks.has(mark) { @marks.retain(other => other != mark) } else { @marks.push(mark) }
 }
 
+fn Model.pencil_in(edit self, screen: Screen, measured: Square) {
+  plan = screen.plan()
+  printed = plan.measurements.first_where(each => each.square == measured and each.kind is :roof)
+    else return expect_excuse(screen, "Press t on a roof height, such as =4.")
+
+  had = @marks.size
+  for square in screen.squares() {
+    for height in plan.stock {
+      pole = Pole { square, height }
+      is_too_tall = roof_over([pole], measured) > printed.height
+      if is_too_tall and not plan.ring.has(square) { @marks.push_unique(pole) }
+    }
+  }
+
+  if @marks.size == had { return expect_excuse(screen, "Nothing more to mark here.") }
+  expect not screen.has("Nothing") and not screen.has("Press t")
+}
+
+fn expect_excuse(screen: Screen, excuse: Str) {
+  expect screen.message() == excuse or screen.message().starts_with("The tent is up!")
+}
+
 // It was a move if the poles or the marks have changed.
 fn Model.note_any_move(edit self, about: Pole?) {
   last = @timeline[@now]
@@ -57,11 +79,7 @@ fn Model.note_any_move(edit self, about: Pole?) {
 }
 
 fn Model.travel(edit self, screen: Screen, by: Int, excuse: Str) {
-  snapshot = @timeline.get(@now + by) else {
-    expect screen.message() == excuse or screen.message().starts_with("The tent is up!")
-    return
-  }
-
+  snapshot = @timeline.get(@now + by) else return expect_excuse(screen, excuse)
   expect not screen.message().starts_with("Nothing")
   (@poles, @marks) = (snapshot.poles, snapshot.marks)
   if @timeline[max(@now, @now + by)].about is some(pole) {
@@ -81,6 +99,7 @@ fn Model.take_step(edit self, edit player: Player, square: Square, key: Key) -> 
     :space | :backspace => @take_down(square)
     :tab => @in_hand = if @in_hand == 4 { 2 } else { 4 }
     :mark => @toggle_mark(Pole { square, height: @in_hand })
+    :pencil_in => @pencil_in(screen, square)
     :clear => @poles = []
     :undo => @travel(screen, -1, "Nothing to undo.")
     :redo => @travel(screen, 1, "Nothing to redo.")
@@ -98,6 +117,7 @@ fn typed(key: Key) -> Text {
     :backspace => "\x7f"
     :tab => "\t"
     :mark => "x"
+    :pencil_in => "t"
     :hint => "h"
     :clear => "c"
     :undo => "u"
@@ -305,4 +325,16 @@ test "nine presses of t make the 173 marks of large 1" {
       screen.squares().filter(square => not ring.has(square) and not screen.is_pencilled(square))
     expect left.map(square => square.name()).join(" ") == expected
   }
+}
+
+test "t on every square of a dealt plan never marks where a pole belongs" {
+  set_time_limit(120s)
+  var app = App.deal(each(Tent.all), each(1..=3))
+  for square in app.plan().squares() {
+    app.cursor = square
+    app.pencil_in()
+  }
+
+  expect not app.game.pencil_marks.is_empty() and app.game.poles.is_empty()
+  expect app.game.puzzle.answer.all(pole => not app.game.pencil_marks.has(pole))
 }

@@ -22,11 +22,14 @@ fn keys_to_place(pole: Str) -> Text {
   to_corner + to_square + pole[..1]
 }
 
-// Marks all of a large plan's squares for each of its five heights.
-fn keys_to_mark_all() -> Text {
-  row = "x\x1b[C".repeat(9) + "\x1b[D".repeat(8) + "\x1b[B"
-  (row.repeat(7) + "\x1b[A".repeat(6) + "\t").repeat(5)
+// Presses the key on all of a large plan's squares, from the corner and back to it.
+fn on_every_square(key: Str) -> Text {
+  row = "{key}\x1b[C".repeat(9) + "\x1b[D".repeat(8) + "\x1b[B"
+  row.repeat(7) + "\x1b[A".repeat(6)
 }
+
+// Marks every square for each of a large plan's five heights.
+fn keys_to_mark_all() -> Text { (on_every_square("x") + "\t").repeat(5) }
 
 fn start_large_1() -> exec.Child {
   program = settings.program("PROGRAM") else panic("PROGRAM isn't set")
@@ -69,6 +72,12 @@ fn main() {
   terminal.add("r".repeat(316).bytes)
   wait_for(terminal, edit screen, "Nothing to redo.")
   if not screen.frame(0).text().contains("[ x]") { panic("the last mark isn't back") }
+
+  // With those undone, press t everywhere. The 6 is the first pole with no hint's crosses over it.
+  terminal.add(("u".repeat(315) + on_every_square("t") + "\x1b[C".repeat(3) + "t").bytes)
+  wait_for(terminal, edit screen, "Nothing more to mark here.")
+  terminal.add(("\x1b[C\x1b[B".repeat(8) + "\t\t").bytes)
+  wait_for(terminal, edit screen, "7   x   x   x   x   x   x   ·   · [ ·]")
 
   for pole in ["8i7", "7i4", "6c3", "5f1", "5d5", "4d7"] { terminal.add(keys_to_place(pole).bytes) }
   wait_for(terminal, edit screen, "The tent is up!")
