@@ -125,6 +125,8 @@ pub fn App.toggle_pencil_mark(edit self) {
 }
 
 pub fn App.pencil_in(edit self) {
+  claim @cursor == old @cursor and @in_hand == old @in_hand
+
   if @game.pencil_in(@cursor) {
     @note_play()
     @forget_refusal()

@@ -4,8 +4,8 @@
 // A *spot* is a square where a pole of some height hasn't been ruled out. A *need* is a
 // measurement above the ground, which some pole has to hold up.
 import ./canvas { Height, Pole, Square }
-import ./plan { Measurement, Plan, solves }
-import ./reasons { are_justified, is_in_reach, is_justified, is_open, supports }
+import ./plan { Measurement, Plan, is_printable, solves }
+import ./reasons { are_justified, is_in_reach, is_justified, is_open, is_too_tall_at, supports }
 
 part proofs/deduce
 
@@ -131,8 +131,16 @@ pub fn overshoots(pole: Pole, measurement: Measurement) -> Bool {
   measurement.kind is :roof and pole.lift(measurement.square) > measurement.height
 }
 
-// Each of the plan's poles, on each square outside the ring where it would overshoot this.
-pub fn too_tall_for(plan: Plan, measurement: Measurement) -> List<Pole> {
+// The spots that overshoot the roof height printed on this square, if it has one.
+pub fn too_tall_at(plan: Plan, square: Square) -> List<Pole> {
+  claim if is_printable(plan) {
+    every pole: Pole { result.has(pole) == is_too_tall_at(plan, square, pole) }
+  }
+
+  claim never panics
+  claim terminates
+
+  measurement = plan.roof_measurement_on(square) else return []
   all_spots(plan).filter(spot => overshoots(spot, measurement))
 }
 

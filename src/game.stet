@@ -1,8 +1,9 @@
 // One puzzle, and the player's work on it. This module knows nothing about the screen.
 import ./canvas { Height, Pole, Square, roof_height }
-import ./deduce { Hint, too_tall_for }
+import ./deduce { Hint, too_tall_at }
 import ./plan { Plan, count_of, is_on_ground, is_pitched_on, solves }
 import ./puzzle { Puzzle }
+import ./reasons { is_too_tall_at }
 
 // A change to the poles or the pencil marks. `mark` rubs the mark out if it's already there.
 // `pencil_in` marks wherever a pole would be too tall for the roof height printed on that square.
@@ -34,10 +35,22 @@ pub type Game {
   claim every mark in @pencil_marks { @puzzle.plan.can_point_at(mark) }
   // The poles and marks are just what the moves that haven't been undone make of an empty ground,
   // and the other moves can be made from there.
-  claim leads_to(@puzzle.plan, @done, @poles) and goes_on_from(@puzzle.plan, @undone, @poles)
-  claim every mark: Pole {
-    @pencil_marks.has(mark) == (@done.count(step => step.move == :mark(mark)) % 2 == 1)
-  }
+  claim leads_to(@puzzle.plan, @done, @poles)
+  claim goes_on_from(@puzzle.plan, @done, @undone, @poles)
+  claim every mark: Pole { @pencil_marks.has(mark) == is_marked(@done, mark) }
+
+spec fn is_marked(done: [Step], mark: Pole) -> Bool {
+  last = done.last() else return false
+  was_marked = is_marked(done[..done.size - 1], mark)
+  if last.move == :mark(mark) { not was_marked } else { was_marked or last.pencilled.has(mark) }
+}
+
+// Whether the step holds the marks that its move pencils in, when it's made after `done`.
+spec fn Step.follows(self, plan: Plan, done: [Step]) -> Bool {
+  :pencil_in(square) = @move else return @pencilled.is_empty()
+  not @pencilled.is_empty()
+    and @pencilled == too_tall_at(plan, square).filter(mark => not is_marked(done, mark))
+}
 
 // Whether the move can be made with the poles `before`, and leaves those `after`.
 spec fn is_move(plan: Plan, before: [Pole], move: Move, after: [Pole]) -> Bool {
@@ -55,13 +68,17 @@ spec fn is_move(plan: Plan, before: [Pole], move: Move, after: [Pole]) -> Bool {
 
 spec fn leads_to(plan: Plan, done: [Step], poles: [Pole]) -> Bool {
   last = done.last() else return poles.is_empty()
-  is_move(plan, last.poles, last.move, poles) and leads_to(plan, done[..done.size - 1], last.poles)
+  earlier = done[..done.size - 1]
+  is_move(plan, last.poles, last.move, poles)
+    and last.follows(plan, earlier)
+    and leads_to(plan, earlier, last.poles)
 }
 
-spec fn goes_on_from(plan: Plan, undone: [Step], poles: [Pole]) -> Bool {
+spec fn goes_on_from(plan: Plan, done: [Step], undone: [Step], poles: [Pole]) -> Bool {
   next = undone.last() else return true
   is_move(plan, poles, next.move, next.poles)
-    and goes_on_from(plan, undone[..undone.size - 1], next.poles)
+    and next.follows(plan, done)
+    and goes_on_from(plan, done + [Step { ..next, poles }], undone[..undone.size - 1], next.poles)
 }
 
 spec fn are_given(plan: Plan, poles: [Pole]) -> Bool {
@@ -109,16 +126,19 @@ pub fn Game.make(edit self, move: Move) -> Bool {
 
   // It's a move exactly when the poles or the marks change, and only then is there less to redo.
   claim if succeeds and result {
-    @done == old @done + [Step { move, poles: old @poles }]
+    @done.last() is some(last)
+      and @done == old @done + [Step { ..last, move, poles: old @poles }]
       and @undone.is_empty()
       and (@poles != old @poles or @pencil_marks != old @pencil_marks)
   } else {
     self == old self
   }
 
-  // Only a mark changes the marks, and it changes nothing else.
+  // Only a mark or pencilling in changes the marks, and neither changes anything else.
   claim if succeeds and result and move is :mark(mark) {
     @poles == old @poles and is_toggled(old @pencil_marks, @pencil_marks, mark)
+  } else if move is :pencil_in(square) {
+    @poles == old @poles and is_pencilled_in(@puzzle.plan, old @pencil_marks, @pencil_marks, square)
   } else {
     @pencil_marks == old @pencil_marks
   }
@@ -128,7 +148,7 @@ pub fn Game.make(edit self, move: Move) -> Bool {
     :take_down(pole) => succeeds and result == (old @poles).has(pole) and not @poles.has(pole)
     :mark(mark) => succeeds and result == @puzzle.plan.can_point_at(mark)
     :take_all_down => succeeds and @poles.is_empty() and result == not (old @poles).is_empty()
-    :pencil_in(_) => succeeds and @poles == old @poles
+    :pencil_in(_) => succeeds
   }
 
   match move {
@@ -154,12 +174,35 @@ pub fn Game.toggle_mark(edit self, mark: Pole) -> Bool {
 }
 
 pub fn Game.pencil_in(edit self, square: Square) -> Bool {
-  measurement = @puzzle.plan.roof_measurement_on(square) else return false
-  pencilled = too_tall_for(@puzzle.plan, measurement).filter(mark => not @pencil_marks.has(mark))
+  claim @puzzle == old @puzzle and @hints_shown == old @hints_shown and @poles == old @poles
+  claim is_pencilled_in(@puzzle.plan, old @pencil_marks, @pencil_marks, square)
+  claim if result { @pencil_marks != old @pencil_marks } else { self == old self }
+
+  // It never leads the player away from a solution.
+  claim every poles: List<Pole> {
+    if solves(@puzzle.plan, poles) {
+      every pole in poles { @pencil_marks.has(pole) == (old @pencil_marks).has(pole) }
+    }
+  }
+
+  pencilled = too_tall_at(@puzzle.plan, square).filter(mark => not @pencil_marks.has(mark))
   if pencilled.is_empty() { return false }
+
+  proof filter_same(
+    too_tall_at(@puzzle.plan, square),
+    mark => not @pencil_marks.has(mark),
+    mark => not is_marked(@done, mark),
+  )
+
   @pencil_marks.extend(pencilled)
   record(edit @done, edit @undone, Step { move: :pencil_in(square), poles: @poles, pencilled })
   true
+}
+
+spec fn is_pencilled_in(plan: Plan, before: Set<Pole>, after: Set<Pole>, square: Square) -> Bool {
+  every mark: Pole {
+    after.has(mark) == (before.has(mark) or is_too_tall_at(plan, square, mark))
+  }
 }
 
 pub fn Game.take_all_down(edit self) -> Bool {
@@ -177,7 +220,7 @@ pub fn Game.undo(edit self) -> Move? {
   step = try @done.pop()
   @undone.push(Step { ..step, poles: replace(edit @poles, step.poles) })
   if step.move is :mark(mark) { toggle(edit @pencil_marks, mark) }
-  for mark in step.pencilled { @pencil_marks.swap_remove(mark) }
+  rub_out(edit @pencil_marks, step.pencilled)
   step.move
 }
 
@@ -241,7 +284,7 @@ pub proof fn moves_settle_the_game(one: Game, other: Game) {
   }
 
   same_past(one.puzzle.plan, one.done, one.poles, other.done, other.poles)
-  same_future(one.puzzle.plan, one.poles, one.undone, other.undone)
+  same_future(one.puzzle.plan, one.done, one.poles, one.undone, other.undone)
 }
 
 spec fn have_same_moves(one: [Step], other: [Step]) -> Bool {
@@ -260,15 +303,21 @@ proof fn same_past(plan: Plan, one: [Step], poles: [Pole], other: [Step], other_
   }
 }
 
-proof fn same_future(plan: Plan, poles: [Pole], one: [Step], other: [Step]) {
-  require goes_on_from(plan, one, poles),
-    goes_on_from(plan, other, poles),
+proof fn same_future(plan: Plan, done: [Step], poles: [Pole], one: [Step], other: [Step]) {
+  require goes_on_from(plan, done, one, poles),
+    goes_on_from(plan, done, other, poles),
     have_same_moves(one, other)
   claim one == other
 
   if one.size > 0 {
     last = one.size - 1
-    same_future(plan, one[last].poles, one[..last], other[..last])
+    same_future(
+      plan,
+      done + [Step { ..one[last], poles }],
+      one[last].poles,
+      one[..last],
+      other[..last],
+    )
   }
 }
 
@@ -280,6 +329,14 @@ fn toggle(edit marks: Set<Pole>, mark: Pole) {
   claim is_toggled(old marks, marks, mark)
 
   if marks.has(mark) { _ = marks.swap_remove(mark) } else { _ = marks.add(mark) }
+}
+
+fn rub_out(edit marks: Set<Pole>, unwanted: [Pole]) {
+  claim every mark: Pole {
+    marks.has(mark) == ((old marks).has(mark) and not unwanted.has(mark))
+  }
+
+  for mark in unwanted { marks.swap_remove(mark) }
 }
 
 // Puts a pole up, in place of any that's on its square. If it's the only one of its height and is
@@ -326,7 +383,7 @@ pub fn Game.place(edit self, pole: Pole) -> Bool {
   prove is_move(@puzzle.plan, @poles, :place(pole), staying + [pole])
   record(edit @done, edit @undone, Step { move: :place(pole), poles: @poles })
   @poles = staying + [pole]
-  prove goes_on_from(@puzzle.plan, @undone, @poles)
+  prove goes_on_from(@puzzle.plan, @done, @undone, @poles)
   prove leads_to(@puzzle.plan, @done, @poles)
   true
 }

@@ -59,6 +59,11 @@ pub fn Plan.can_point_at(self, pole: Pole) -> Bool {
 
 // The roof height that's printed on a square. The trapeze's height isn't one.
 pub fn Plan.roof_measurement_on(self, square: Square) -> Measurement? {
+  claim match result {
+    some(found) => @measurements.has(found) and found.square == square and found.kind is :roof
+    none => every each in @measurements { each.square != square or each.kind is :trapeze }
+  }
+
   @measurements.first_where(each => each.square == square and each.kind is :roof)
 }
 

@@ -1,6 +1,6 @@
 // What it takes for a hint's reason to be true. Only claims use these. They're worded apart from
 // the code that finds the hints, and call none of it.
-import ./canvas { Height, Pole, drooped }
+import ./canvas { Height, Pole, Square, drooped }
 import ./deduce { Hint }
 import ./plan { Measurement, Plan, is_on_ground }
 
@@ -51,6 +51,13 @@ spec fn is_too_tall_for(plan: Plan, hint: Hint, exceeded: [Measurement]) -> Bool
 
 spec fn breaks(pole: Pole, limit: Measurement) -> Bool {
   limit.kind is :roof and drooped(pole, limit.square) > limit.height
+}
+
+// It's one of the plan's poles, on the ground and outside the ring, and would lift the roof above a
+// height that's printed on the `measured` square.
+pub spec fn is_too_tall_at(plan: Plan, measured: Square, pole: Pole) -> Bool {
+  is_open(plan, [], pole)
+    and any limit in plan.measurements { limit.square == measured and breaks(pole, limit) }
 }
 
 pub spec fn supports(pole: Pole, need: Measurement) -> Bool {
