@@ -17,7 +17,7 @@ It needs a UTF-8 terminal of at least 80 by 24. Color helps, but isn't needed.
 | Backspace, Delete | Take a pole down |
 | c | Take down every pole, as one move. The pencil marks stay |
 | x | Mark a square as wrong for the picked pole, or rub the mark out |
-| t | On a roof height such as `=4`, mark every square outside the ring from which a pole would lift the roof there too high, for all of the poles. It's one move |
+| t | On a roof height such as `=4`, mark every square outside the ring from which a pole would lift the roof there too high, for all of the poles. One u rubs out the marks that it added |
 | u, r | Undo the last move, or redo it. Hints stay taken |
 | h | Take a hint. Move onto one of its crosses to see why that square is out |
 | n | Take a new plan (s, m, l), go back to an unfinished one (1 to 5), or wipe this one and start it again (a, then y) |
@@ -38,6 +38,7 @@ The proofs are about the game's state. They stop where it's turned into characte
 - **Their reasons.** The measurements that a hint cites are on the plan, and the poles that it cites are just those that can still reach them. From each square that it crosses out, the pole would lift the roof above a cited height, or would hold up none of the cited measurements when they need every cited pole. src/reasons.stet says this in full.
 - **The crosses.** Until the tent is up, each request takes the next hint, or says that they've run out. While that answer is showing, or the picked pole is still to be placed, the squares that get a hint's cross for it are just those that the hints taken so far rule out. After the last hint, that's every square outside the ring but those where a pole of its height belongs.
 - **Placing a pole.** No pole gets into the ring or onto another's square, and only the given poles are used. A pole goes up exactly when its square is on the ground and outside the ring, and it's spare, the only one of its height or already there. No other goes up, and none comes down but the one that it replaces and, if it moves, itself. A refusal changes nothing, and its reason is true.
+- **Pencilling in a measurement.** It adds a mark for each of the plan's poles on just the squares outside the ring from which that pole would lift the roof above the printed height, and none if the square has no roof height. It never marks a pole's square in any solution, rubs out a mark, or changes the poles, the hints taken, the cursor or the picked pole. It's a move exactly when it adds a mark.
 - **Winning.** The game counts as won exactly when the given poles are all up, the ring is clear, the trapeze has room and every measurement is met.
 - **Undo and redo.** The poles and pencil marks are always just what the moves that haven't been undone make of an empty ground. Undo gives exactly those from before a move, and redo exactly those from after it. Neither changes the hints taken. Each does nothing only when there's no move for it, and a new move ends what could be redone.
 - **Loading work.** Decoding a file and replaying its moves never panic, whatever it holds. Work is loaded whole or not at all, and gives only a position that legal moves lead to, with the cursor on the ground and one of the plan's poles picked. If the work that was recorded from a game is loaded, it gives that very game, with its hints and all that can be undone and redone.
@@ -57,7 +58,7 @@ The search for measurements to weigh together has no proof, so each group that i
 - That no pole or pencil mark hides a hint's cross, and that no text has the color of its background, in 16 colors or 256.
 - That the side view of a finished tent has the heights of its poles and its roof.
 - The hints' sentences. The tests check each distance, square, pole and count in them against the plan on the screen.
-- The keys, the order of the hints and all else that's drawn. After generated keys, including u, r and c, the poles, marks, cursor, picked pole, roof heights, signs and win on the screen are compared with a plain model.
+- The keys, what t says when it's refused, where u and r put the cursor, the order of the hints and all else that's drawn. After generated keys, including t, u, r and c, the poles, marks, cursor, picked pole, roof heights, signs and win on the screen are compared with a plain model.
 - That good work is read back and accepted, and that a file is refused if it's cut short or has a bit changed. Garbling is caught by a 32-bit checksum.
 - When work is saved, which plan opens, the list under n and starting again. The tests run the real `main` in several windows on a simulated disk, with kills, signals and a full disk, and cut the power during a save.
 
@@ -67,8 +68,8 @@ The tests also compare plans and hints with a separate solver that tries every a
 | In src/ | What it has |
 |-|-|
 | canvas, plan | The roof's height, and the rules of the puzzle |
-| deduce | The hints, with their lemmas in proofs/ |
-| reasons | What it takes for a hint's reason to be true |
+| deduce | The hints, with their lemmas in proofs/, and the squares that t marks |
+| reasons | What it takes for a hint's reason to be true, and for t to mark a square |
 | puzzle, generate | Plans that have one solution, and how they're made |
 | game, app | The player's poles, marks, hints and moves, and the state of the interface |
 | work, saves | A plan's work as it's saved, and the folder that holds it |

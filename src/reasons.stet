@@ -1,5 +1,5 @@
-// What it takes for a hint's reason to be true. Only claims use these. They're worded apart from
-// the code that finds the hints, and call none of it.
+// What it takes for a hint's reason to be true, and for t to mark a square. Only claims use these.
+// They're worded apart from the code that finds the hints and the marks, and call none of it.
 import ./canvas { Height, Pole, Square, drooped }
 import ./deduce { Hint }
 import ./plan { Measurement, Plan, is_on_ground }
