@@ -12,8 +12,13 @@ type Digit = Int where 2 <= it <= 4
 type Key = digit(Digit) | space | backspace | tab | mark | pencil_in | hint | undo | redo | clear
 data Step { square: Which, key: Key }
 
-// All that there was after a move, and the pole that the move was about.
-data Snapshot { poles: List<Pole> = [], marks: List<Pole> = [], about: Pole? = none }
+// All that there was after a move, and the square and the pole that the move was about.
+data Snapshot {
+  poles: List<Pole> = [],
+  marks: List<Pole> = [],
+  square: Square? = none,
+  height: Height? = none,
+}
 
 data Model {
   poles: List<Pole>,
@@ -70,22 +75,20 @@ fn expect_excuse(screen: Screen, excuse: Str) {
 }
 
 // It was a move if the poles or the marks have changed.
-fn Model.note_any_move(edit self, about: Pole?) {
+fn Model.note_any_move(edit self, square: Square?, height: Height?) {
   last = @timeline[@now]
   if Set.of(last.poles) == Set.of(@poles) and Set.of(last.marks) == Set.of(@marks) { return }
   @now += 1
   @timeline.truncate(@now)
-  @timeline.push(Snapshot { poles: @poles, marks: @marks, about })
+  @timeline.push(Snapshot { poles: @poles, marks: @marks, square, height })
 }
 
 fn Model.travel(edit self, screen: Screen, by: Int, excuse: Str) {
   snapshot = @timeline.get(@now + by) else return expect_excuse(screen, excuse)
   expect not screen.message().starts_with("Nothing")
   (@poles, @marks) = (snapshot.poles, snapshot.marks)
-  if @timeline[max(@now, @now + by)].about is some(pole) {
-    (@cursor, @in_hand) = (pole.square, pole.height)
-  }
-
+  later = @timeline[max(@now, @now + by)]
+  (@cursor, @in_hand) = (later.square else @cursor, later.height else @in_hand)
   @now += by
 }
 
@@ -106,7 +109,12 @@ fn Model.take_step(edit self, edit player: Player, square: Square, key: Key) -> 
     :hint => @in_hand = screen.in_hand()  // words.tests checks which pole a hint picks.
   }
 
-  @note_any_move(if key is :clear { none } else { Pole { square, height: @in_hand } })
+  match key {
+    :clear => @note_any_move(none, none)
+    :pencil_in => @note_any_move(square, none)
+    else => @note_any_move(square, @in_hand)
+  }
+
   screen
 }
 
