@@ -30,18 +30,18 @@ Each size and number keeps its own poles, pencil marks, hints, cursor, picked po
 If saving fails, you can play on, and the top line shows "Not saved" until a save succeeds. Damaged work is never loaded: that plan starts afresh when you open it by number, and says so. With one plan in two windows, the last save wins, but a window where you only looked never overwrites one where you played. Starting a plan again wipes it from any window.
 
 ## What's proved
-The proofs are about the game's state. They stop where it's turned into characters and sentences, where keys are turned into moves, and where work goes to and from the disk.
+The proofs cover the puzzle and the moves that you make in it. What the screen shows, which move each key makes, and how work gets to the disk and back are only tested.
 
 - **The roof.** Its height on a square is exactly the greatest that any pole gives it, and never below the ground.
 - **The plans.** No plan that's dealt has a second solution, counting equal poles as interchangeable, and no pole of its solution is on a measured square. It has a trapeze, which is over the ring and needs a height of at least 3.
-- **The hints.** A hint never rules out a pole's square in any solution. Each one rules out some new square, and working them out always ends. Hints are worked out by a function that's given the plan, and no answer or placed poles.
-- **Their reasons.** The measurements that a hint cites are on the plan, and the poles that it cites are just those that can still reach them. From each square that it crosses out, the pole would lift the roof above a cited height, or would hold up none of the cited measurements when they need every cited pole. src/reasons.stet says this in full.
-- **The crosses.** Until the tent is up, each request takes the next hint, or says that they've run out. While that answer is showing, or the picked pole is still to be placed, the squares that get a hint's cross for it are just those that the hints taken so far rule out. After the last hint, that's every square outside the ring but those where a pole of its height belongs.
-- **Placing a pole.** No pole gets into the ring or onto another's square, and only the given poles are used. A pole goes up exactly when its square is on the ground and outside the ring, and it's spare, the only one of its height or already there. No other goes up, and none comes down but the one that it replaces and, if it moves, itself. A refusal changes nothing, and its reason is true.
-- **Pencilling in a measurement.** It adds a mark for each of the plan's poles on just the squares outside the ring from which that pole would lift the roof above the printed height, and none if the square has no roof height. It never marks a pole's square in any solution, rubs out a mark, or changes the poles, the hints taken, the cursor or the picked pole. It's a move exactly when it adds a mark.
+- **The hints.** A hint never rules out a pole's square in any solution. Each one rules out some new square, and working them out always ends. They're worked out from the plan alone, without the solution or the poles that you've placed.
+- **Their reasons.** The measurements that a hint cites are on the plan, and the poles that it cites are just those that can still reach them. It crosses out a square for one of two reasons. Either the pole would lift the roof above a cited height from there, or each cited pole has to hold up one of the cited measurements, and from there this one couldn't. src/reasons.stet says this in full.
+- **The crosses.** Until the tent is up, asking for a hint gives the next one, or says that they've run out. While that reply is showing, or the picked pole is still to be placed, the hints' crosses are on just the squares that your hints so far rule out for that pole. After the last hint, the only squares outside the ring with no such cross are those where a pole of its height belongs.
+- **Placing a pole.** No pole gets into the ring or onto another's square, and only the given poles are used. A spare pole can go on any square outside the ring, and replaces any pole that's there. The only pole of its height moves when you place it again, but if both of a pair are up, you have to take one down to move it. No other pole goes up or comes down. A refusal changes nothing, and its reason is true.
+- **Pencilling in a measurement.** For each of the plan's poles, t marks just the squares outside the ring from which that pole would lift the roof above the printed height. On a square with no roof height, it marks nothing. It never marks a pole's square in any solution, rubs out a mark, or changes the poles, the hints taken, the cursor or the picked pole. It's a move exactly when it adds a mark.
 - **Winning.** The game counts as won exactly when the given poles are all up, the ring is clear, the trapeze has room and every measurement is met.
-- **Undo and redo.** The poles and pencil marks are always just what the moves that haven't been undone make of an empty ground. Undo gives exactly those from before a move, and redo exactly those from after it. Neither changes the hints taken. Each does nothing only when there's no move for it, and a new move ends what could be redone.
-- **Loading work.** Decoding a file and replaying its moves never panic, whatever it holds. Work is loaded whole or not at all, and gives only a position that legal moves lead to, with the cursor on the ground and one of the plan's poles picked. If the work that was recorded from a game is loaded, it gives that very game, with its hints and all that can be undone and redone.
+- **Undo and redo.** Undo gives exactly the poles and pencil marks from before a move, and redo exactly those from after it. Neither changes the hints taken. You can undo as far back as the empty ground, and redo all that you undid until you make a new move.
+- **Loading work.** Decoding a file and replaying its moves never crash the game, whatever the file holds. Work is loaded whole or not at all, and gives only a position that legal moves lead to, with the cursor on the ground and one of the plan's poles picked. If your work is read back unchanged and accepted, you get the poles, marks and hints that you left, and all that could be undone and redone. That it is kept, read back and accepted is only tested, and so is putting back the cursor and the picked pole. REVIEWS.md lists the known ways to lose work.
 
 ## What's checked as each plan is made
 The generator throws away a plan that fails any of these, and it's proved that none gets past.
