@@ -1,8 +1,5 @@
 # Notes
 
-## Open questions
-- **Should u after t also rub out marks that were there before t?** The ticket says that u "leaves all of those squares unmarked again", but some may already have been marked, by x or by t on another measurement, and rule 7 says that undo gives exactly the marks that I had. Here rule 7 wins: u rubs out only the marks that t added.
-
 ## Rules that must always hold
 1. The roof on every square is exactly the greatest height that any pole gives it, and never below the ground.
 2. Every plan that I'm dealt has exactly one solution, counting equal poles as interchangeable.
@@ -41,7 +38,7 @@
 - A move is a key that changes the poles or pencil marks. Refusals, hints, placing a pole where it already stands and c on an empty ground aren't moves.
 - u undoes the last move, whole, as far back as the plan's start, and r redoes it. Only a new move ends what could be redone.
 - Both put the cursor on that move's square, and pick the pole that it placed, took down or marked. c is one move, and neither it nor undoing or redoing it changes the cursor or the picked pole.
-- t is one move. Undoing or redoing it puts the cursor on the measurement, and leaves the picked pole alone.
+- t is one move. Undoing or redoing it puts the cursor on the measurement, and leaves the picked pole alone. u after t rubs out only the marks that t added.
 - Hints that I've taken stay taken. Undoing the winning move leaves the tent unfinished.
 - With no move to undo or redo, the game says "Nothing to undo." or "Nothing to redo.", unless the tent is up.
 
