@@ -452,3 +452,35 @@ test "a window that's closed in the middle of a save keeps that move" {
     expect look_at("small 1").poles() == "4a1"
   })
 }
+
+test "closing an old window leaves another's work, or its wipe, standing" {
+  on_machine(() => {
+    stale = launch("small 1")
+    _ = stale.press("h")
+    is_wiped = each(true, false)
+    other = launch("small 1")
+    if is_wiped { _ = other.press("nay") } else { other.put_up("6f2 4d1") }
+    other.quit()
+
+    match each(0..3) {
+      0 => stale.quit()
+      1 => stale.process.signal(:hup)
+      else => stale.process.type_text("nsq")
+    }
+
+    expect stale.process.wait_for_exit(5s) is not none
+    kept = look_at("small 1")
+    expect kept.poles() == if is_wiped { "" } else { "4d1 6f2" }
+    expect kept.has("Welcome back.") == not is_wiped
+  })
+}
+
+test "a move in an old window is saved at once, so the last play wins" {
+  on_machine(() => {
+    stale = launch("small 1")
+    play("small 1", "6f2 4d1")
+    _ = stale.press("3")
+    stale.quit()
+    expect look_at("small 1").poles() == "3a1"
+  })
+}
