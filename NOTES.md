@@ -47,7 +47,7 @@
 - To play a plan is to move, undo, redo or take a hint. It's saved each time, and on leaving. A plan that I never played isn't saved.
 - Work goes in the folder that BIGTOP_SAVES names or, if that's unset or empty, in .local/state/bigtop under my home folder. The folder is made when needed, and nothing is written elsewhere.
 - If saving fails, play goes on, and the top line shows "Not saved" until a save succeeds. The window holds on to that work, even if I go to another plan, and tries again at each save and on leaving, unless another window has played that plan since.
-- On the same plan in two windows, the last save wins, whole, and leaving a window where I played is a save. Where I haven't played since I opened the plan, leaving saves the cursor and the picked pole, unless a window where I did play has saved or wiped it since.
+- On the same plan in two windows, the last play wins, whole. Leaving saves the cursor and the picked pole, unless another window has played or wiped that plan since.
 
 ### Coming back
 - A plan with saved work opens as I left it, and says "Welcome back." until I play, unless its tent is up.

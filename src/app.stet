@@ -44,8 +44,7 @@ pub data App {
   saves: Saves = Saves.nowhere(),
   // A plan that was never played has none.
   stamp: Stamp? = none,
-  // Whether the plan has been played since it was opened, and since the last try at saving it.
-  is_played_here: Bool = false,
+  // Whether the plan has been played since the last try at saving it.
   is_save_due: Bool = false,
 }
 
@@ -138,7 +137,7 @@ pub fn App.pencil_in(edit self) {
 }
 
 fn App.note_play(edit self) {
-  (@is_played_here, @is_save_due) = (true, true)
+  @is_save_due = true
   if @message is :welcome_back | :unreadable { @message = :welcome }
 }
 

@@ -18,7 +18,7 @@ pub type Found = nothing | unreadable | work(Work)
 
 pub type Change =
   | save(Work)
-  // From a window where the plan wasn't played. It's dropped if the work has been saved over.
+  // From a window that's leaving the plan. It's dropped if the work has been saved over.
   | move_cursor(Work)
   | wipe(PlanId)
 

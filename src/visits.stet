@@ -56,17 +56,16 @@ fn unused_number(saves: Saves, tent: Tent) -> Int {
 }
 
 pub fn save_any_play(edit app: App) {
-  if app.is_save_due { save(edit app, Clock.now()) }
+  if not app.is_save_due { return }
+  app.stamp = Stamp { played_at: Clock.now(), edition: Random.below(Int.max_value()) }
+  app.is_save_due = false
+  app.saves.apply(:save(app.work() else panic("it has a stamp")))
 }
 
+// Leaving isn't playing, so the work keeps its stamp.
 pub fn leave(edit app: App) {
   work = app.work() else return app.saves.retry()
-  if not app.is_played_here { return app.saves.apply(:move_cursor(work)) }
-
-  // Leaving isn't playing, but another window may have played this plan since this one did.
-  var played_at = work.stamp.played_at
-  if app.saves.find(app.id) is :work(other) { played_at = max(played_at, other.stamp.played_at) }
-  save(edit app, played_at)
+  app.saves.apply(:move_cursor(work))
 }
 
 pub fn go_to(edit app: App, id: PlanId) {
@@ -83,10 +82,4 @@ pub fn deal(edit app: App, tent: Tent) {
 pub fn start_again(edit app: App) {
   app.saves.apply(:wipe(app.id))
   app = App { ..App.new(copy app.game.puzzle, app.id), saves: app.saves }
-}
-
-fn save(edit app: App, played_at: Moment) {
-  app.stamp = Stamp { played_at, edition: Random.below(Int.max_value()) }
-  app.is_save_due = false
-  app.saves.apply(:save(app.work() else panic("it has a stamp")))
 }

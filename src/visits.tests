@@ -338,12 +338,12 @@ test "windows on different plans both keep their work, and an idle one overwrite
   })
 }
 
-test "an idle window leaves alone whatever another has saved or wiped since it opened" {
+test "an idle window leaves alone whatever another has played or wiped since it opened" {
   on_machine(() => {
     busy = launch("small 1")
     busy.put_up("6a1")
     idle = launch("small 1")
-    last = busy.press(each(">4", "h", "ur", ">>\t", "", "nay"))
+    last = busy.press(each(">4", "h", "ur", "nay"))
     busy.quit()
     _ = idle.press("vv")
     idle.quit()
@@ -353,19 +353,34 @@ test "an idle window leaves alone whatever another has saved or wiped since it o
   })
 }
 
-test "of two windows on one plan, the last save wins, whole" {
+test "another window's cursor isn't new work, so the last to leave keeps its own" {
+  on_machine(() => {
+    busy = launch("small 1")
+    busy.put_up("6a1")
+    idle = launch("small 1")
+    _ = busy.press(each(">>\t", ""))
+    busy.quit()
+    _ = idle.press("vv")
+    idle.quit()
+    kept = look_at("small 1")
+    expect kept.poles() == "6a1" and kept.cursor() == at("a3") and kept.in_hand() == 6
+  })
+}
+
+test "of two windows on one plan, the last play wins, whole" {
   on_machine(() => {
     play("small 1", "6a1")
     (first, second) = (launch("small 1"), launch("small 1"))
     are_played = each(true, false)
-    last = first.press(if are_played { ">4" } else { ">" })
+    _ = first.press(if are_played { ">4" } else { ">" })
     play("small 2", "5a1")
     _ = second.press(if are_played { "v3" } else { "v" })
     second.quit()
     first.quit()
 
     kept = look_at("small 1")
-    expect kept.poles() == last.poles() and kept.cursor() == at("b1")
+    expect kept.poles() == if are_played { "6a1 3a2" } else { "6a1" }
+    expect kept.cursor() == at(if are_played { "a2" } else { "b1" })
     expect look_at("").title()
       == if are_played { "small tent, plan 1" } else { "small tent, plan 2" }
   })

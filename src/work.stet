@@ -7,8 +7,8 @@ import ./game { Game, Move, moves_settle_the_game }
 import ./generate { PlanId }
 import ./puzzle { Puzzle }
 
-// `edition` is drawn at random for each save by a window where the plan has been played. That's how
-// any other window can tell that there has been such a save.
+// `edition` is drawn at random for each play, and a change of cursor or picked pole keeps it.
+// That's how a window can tell whether saved work is any that it has seen.
 pub data Stamp { played_at: Moment, edition: Int }
 
 pub data Work {
