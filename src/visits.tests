@@ -1,4 +1,6 @@
 // These tests run the real main, in windows that share a simulated disk.
+import file_details
+import io
 import extra/tui
 import server/scenarios { HostProcess, read_file_bytes, start_command, wait, write_file }
 import ./main
@@ -497,5 +499,94 @@ test "a move in an old window is saved at once, so the last play wins" {
     _ = stale.press("3")
     stale.quit()
     expect look_at("small 1").poles() == "3a1"
+  })
+}
+
+test "looking at unsaved work doesn't let it replace another window's" {
+  on_machine(() => {
+    write_file("saves", "mine")
+    stale = launch("small 1")
+    expect stale.press("6nsn1").poles() == "6a1"
+    scenarios.remove_file("saves")
+    other = launch("small 1")
+    other.put_up("6f2 4d1")
+    _ = other.press("hh")
+    other.quit()
+    stale.quit()
+
+    kept = launch("small 1")
+    expect kept.screen().poles() == "4d1 6f2" and kept.press("h").message().starts_with("Hint 3:")
+  })
+}
+
+// Makes the folder a link to one called drive.
+fn link_to_drive() {
+  scenarios.main_host().run_function(() => {
+    io.make_folders("drive")
+    file_details.make_symlink("drive", "saves")
+  })
+}
+
+fn rename(from: Path, to: Path) {
+  scenarios.main_host().run_function(() => io.rename(from, to))
+}
+
+test "work that was out of reach isn't replaced by a move that failed to save" {
+  on_machine(() => {
+    link_to_drive()
+    play("small 1", "6f2 4d1")
+    rename("drive", "away")
+    window = launch("small 1")
+    expect window.press("x").has("Not saved")
+    rename("away", "drive")
+    window.quit()
+
+    kept = launch("small 1")
+    expect kept.screen().poles() == "4d1 6f2" and kept.marks()[6] == ""
+  })
+}
+
+test "a folder that's out of reach isn't a wipe" {
+  on_machine(() => {
+    link_to_drive()
+    window = launch("small 1")
+    _ = window.press("6")
+    rename("drive", "away")
+    window.put_up("6f2 4d1")
+    expect window.press("nsx").has("Not saved")
+    rename("away", "drive")
+    window.quit()
+    expect look_at("small 1").poles() == "4d1 6f2"
+  })
+}
+
+test "work that failed to save is kept after the clock is set back" {
+  on_machine(() => {
+    scenarios.move_clock(10m)
+    play("small 1", "6a1")
+    scenarios.move_clock(-10m)
+    window = launch("small 1")
+    scenarios.set_disk_fault(:full)
+    window.put_up("6f2 4d1")
+    back = window.press("nsn1")
+    expect back.poles() == "4d1 6f2" and back.has("Not saved")
+    scenarios.set_disk_fault(:ok)
+    window.quit()
+    expect look_at("small 1").poles() == "4d1 6f2"
+  })
+}
+
+test "work that failed to save doesn't give way to another window's cursor" {
+  on_machine(() => {
+    first = launch("small 1")
+    first.put_up("6a1")
+    second = launch("small 1")
+    scenarios.set_disk_fault(:full)
+    second.put_up("4d1")
+    scenarios.set_disk_fault(:ok)
+    _ = first.press("v")
+    first.quit()
+    second.quit()
+    expect look_at("small 1").poles() == "6a1 4d1"
   })
 }
