@@ -1,5 +1,8 @@
 // Two windows take drawn steps on two plans, beside a plain model of NOTES.md's rules for saving.
-import clock { FakeRandom }
+// The disk comes and goes, and the clock jumps about, which the model never looks at.
+import clock { FakeClock, FakeRandom }
+import file_details
+import io
 import random
 import system { FakeDisk, FakeEnv }
 import ./app { App }
@@ -12,43 +15,109 @@ import ./work { Work }
 
 // A generated Random would give many saves the same edition, which a real one doesn't.
 with Fs, Disk, FileInfo, FileControl = FakeDisk.new(),
+  Clock = FakeClock.new(),
   Env = FakeEnv.new(),
   Random = FakeRandom.new()
 
 type Index = Int where 0 <= it <= 1
 type Action = play | move_cursor | wipe | change_plan | quit_and_reopen
-data Step { window: Index, action: Action }
+type Drive = working | full | away | denies_first_plan
 
 // Each play marks the cursor's square. `play` numbers the last, and is 0 if there has been none.
 data ModelWork { play: Int = 0, marked: List<Int> = [], cursor: Int = 0 }
 
-data ModelWindow { plan: Index = 0, work: ModelWork = ModelWork {} }
+type ModelHeld = nothing | play(ModelWork) | cursor(ModelWork) | wipe
 
-data Model {
-  files: [ModelWork?; 2] = [none, none],
-  windows: [ModelWindow; 2] = [ModelWindow {}, ModelWindow {}],
-  plays: Int = 0,
+// `is_from_saved` says whether the window's work goes on from work that has been in the folder.
+data ModelVisit { seen: List<Int> = [], is_from_saved: Bool = false, held: ModelHeld = :nothing }
+
+data ModelWindow {
+  plan: Index = 0,
+  work: ModelWork = ModelWork {},
+  visits: [ModelVisit; 2] = [ModelVisit {}, ModelVisit {}],
 }
 
-fn Model.take_step(edit self, step: Step) {
-  var window = @windows[step.window]
-  match step.action {
-    :play => {
-      @plays += 1
-      window.work.play = @plays
-      window.work.marked.push(window.work.cursor)
-      @files[window.plan] = window.work
-    }
-    :move_cursor => window.work.cursor = min(window.work.cursor + 1, 5)
-    :wipe => (window.work, @files[window.plan]) = (ModelWork {}, none)
-    :change_plan | :quit_and_reopen => {
-      if @files[window.plan]?.play == window.work.play { @files[window.plan] = window.work }
-      if step.action is :change_plan { window.plan = 1 - window.plan }
-      window.work = @files[window.plan] else ModelWork {}
+data ModelFolder { drive: Drive = :working, files: [ModelWork?; 2] = [none, none] }
+
+fn ModelFolder.can_reach(self, plan: Index) -> Bool {
+  @drive is :working | :full or (@drive is :denies_first_plan and plan == 1)
+}
+
+fn ModelFolder.store(edit self, plan: Index, edit visit: ModelVisit) {
+  if not @can_reach(plan) { return }
+  match visit.held {
+    :nothing => {}
+    :wipe => @files[plan] = none
+    :play(work) | :cursor(work) => {
+      if @drive is :full { return }
+      @files[plan] = work
+      visit.seen.push(work.play)
+      visit.is_from_saved = true
     }
   }
 
-  @windows[step.window] = window
+  visit.held = :nothing
+}
+
+fn ModelFolder.retry(edit self, plan: Index, edit visit: ModelVisit) {
+  gives_way = match @files[plan] {
+    some(saved) => not visit.seen.has(saved.play)
+    none => visit.is_from_saved
+  }
+
+  if @can_reach(plan) and gives_way { visit.held = :nothing } else { @store(plan, edit visit) }
+}
+
+fn ModelWindow.take_step(edit self, action: Action, number: Int, edit folder: ModelFolder) {
+  match action {
+    :move_cursor => @work.cursor = min(@work.cursor + 1, 5)
+    :play | :wipe => {
+      if action is :play {
+        @work = ModelWork { ..@work, play: number, marked: @work.marked + [@work.cursor] }
+        @visits[@plan].held = :play(@work)
+      } else {
+        @work = ModelWork {}
+        @visits[@plan] = ModelVisit { seen: @visits[@plan].seen, held: :wipe }
+      }
+
+      folder.store(@plan, edit @visits[@plan])
+      folder.retry(1 - @plan, edit @visits[1 - @plan])
+    }
+    :change_plan => {
+      @leave(edit folder)
+      @open(1 - @plan, folder)
+    }
+    :quit_and_reopen => {
+      @leave(edit folder)
+      @visits = ModelWindow {}.visits
+      @open(@plan, folder)
+    }
+  }
+}
+
+fn ModelWindow.leave(edit self, edit folder: ModelFolder) {
+  if @work.play > 0 {
+    @visits[@plan].held = if @visits[@plan].held is :play(_) {
+      :play(@work)
+    } else {
+      :cursor(@work)
+    }
+  }
+
+  for plan in 0..2 { folder.retry(plan, edit @visits[plan]) }
+}
+
+fn ModelWindow.open(edit self, plan: Index, folder: ModelFolder) {
+  @plan = plan
+  match @visits[plan].held {
+    :play(work) | :cursor(work) => @work = work
+    :wipe => @work = ModelWork {}
+    :nothing => if folder.can_reach(plan) and folder.files[plan] is some(saved) {
+      (@work, @visits[plan]) = (saved, ModelVisit { seen: [saved.play], is_from_saved: true })
+    } else {
+      (@work, @visits[plan]) = (ModelWork {}, ModelVisit {})
+    }
+  }
 }
 
 fn plan_id(plan: Index) -> PlanId { PlanId { tent: :small, number: 1 + plan } }
@@ -74,25 +143,47 @@ fn ModelWork.matches(self, moves: [Move], cursor: Square) -> Bool {
     and cursor.column == @cursor
 }
 
-fn expect_same_file(modeled: ModelWork?, plan: Index) {
-  file = Fs.files.get("saves/small-{1 + plan}.work")
-  expect (file is none) == (modeled is none)
-  if file is some(contents) and modeled is some(expected) {
-    expect Work.from_file(contents) is some(saved) and expected.matches(saved.moves, saved.cursor)
+// The folder is a link to drive/, which is at away/ while it's out of reach.
+fn set_drive(before: Drive, after: Drive) {
+  Fs.denied = []
+  if before is :away { io.rename("away", "drive") }
+  if after is :away { io.rename("drive", "away") }
+  Fs.free_bytes = if after is :full { 0 } else { 1_000_000 }
+  if after is :denies_first_plan { Fs.denied = ["saves/small-1.work", "drive/small-1.work"] }
+}
+
+fn expect_same_files(folder: ModelFolder) {
+  for plan, modeled in folder.files {
+    file =
+      Fs.files.get("{if folder.drive is :away { "away" } else { "drive" }}/small-{1 + plan}.work")
+    expect (file is none) == (modeled is none)
+    if file is some(contents) and modeled is some(expected) {
+      expect Work.from_file(contents) is some(saved) and expected.matches(saved.moves, saved.cursor)
+    }
   }
 }
 
 test "windows that share a folder keep and lose just what the rules say" (seed: u64) {
   run_as_written()
+  io.make_folders("drive")
+  file_details.make_symlink("drive", "saves")
   Env.vars["BIGTOP_SAVES"] = "saves"
-  var model = Model {}, apps = List.filled(2, visits.open(Saves.of_user(), plan_id(0)))
-  var rng = random.new(seed)
-  for _ in 0..100 {
-    step = Step { window: rng.below(2), action: Action.all[rng.below(Action.all.size)] }
-    model.take_step(step)
-    take_step(edit apps[step.window], step.action)
-    app = apps[step.window]
-    expect model.windows[step.window].work.matches(app.game.moves(), app.cursor)
-    for plan in 0..2 { expect_same_file(model.files[plan], plan) }
+  var rng = random.new(seed), folder = ModelFolder {}, models = List.filled(2, ModelWindow {})
+  var apps = List.filled(2, visits.open(Saves.of_user(), plan_id(0)))
+  for number in 1..=100 {
+    Clock.ms += 60_000 * (rng.below(21) - 10)
+    if rng.below(3) == 0 {
+      drive = Drive.all[rng.below(Drive.all.size)]
+      set_drive(folder.drive, drive)
+      folder.drive = drive
+    }
+
+    (window, action) = (rng.below(2), Action.all[rng.below(Action.all.size)])
+    edit app = apps[window]
+    edit model = models[window]
+    take_step(edit app, action)
+    model.take_step(action, number, edit folder)
+    expect model.work.matches(app.game.moves(), app.cursor)
+    expect_same_files(folder)
   }
 }
