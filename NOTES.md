@@ -12,6 +12,8 @@
 9. No saved work, however damaged, crashes the game or gives me a position that I couldn't reach by playing.
 10. t never marks a square for a pole that belongs there.
 11. t on a printed roof height marks, for each of the plan's poles, just the squares outside the ring from which it would lift the roof there above that height. It never rubs a mark out, and never puts up or takes down a pole.
+12. Only playing or wiping a plan replaces saved work that my window hasn't seen.
+13. Work that failed to save is kept until it's saved or gives way, whatever the clock says.
 
 ## Other rules
 - Distance is counted along rows and columns, so a diagonal neighbour is two squares away.
@@ -46,8 +48,10 @@
 - Each size and number keeps its own poles, pencil marks, hints taken, cursor, picked pole, and all that can be undone and redone.
 - To play a plan is to move, undo, redo or take a hint. It's saved each time, and on leaving. A plan that I never played isn't saved.
 - Work goes in the folder that BIGTOP_SAVES names or, if that's unset or empty, in .local/state/bigtop under my home folder. The folder is made when needed, and nothing is written elsewhere.
-- If saving fails, play goes on, and the top line shows "Not saved" until a save succeeds. The window holds on to that work, even if I go to another plan, and tries again at each save and on leaving, unless another window has played that plan since.
-- On the same plan in two windows, the last play wins, whole. Leaving saves the cursor and the picked pole, unless another window has played or wiped that plan since.
+- If saving fails, play goes on, and the top line shows "Not saved" until a save succeeds. The window holds on to that play or wipe, even if I go to another plan, and tries again at each save and on leaving.
+- A window has seen the work that it opened, when it last opened that plan from the folder, and all that it has saved there since. Another window's change of cursor or picked pole isn't new work.
+- Leaving a plan in any way, or trying a failed save or wipe again, never replaces readable saved work that the window hasn't seen, and never brings back saved work that another window has wiped. The window's own work then gives way: it's dropped, with no warning. A folder that's out of reach isn't a wipe.
+- Leaving saves the cursor and the picked pole, if nothing above forbids it.
 
 ### Coming back
 - A plan with saved work opens as I left it, and says "Welcome back." until I play, unless its tent is up.

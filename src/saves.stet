@@ -2,30 +2,43 @@
 import io
 import settings
 import ./generate { PlanId }
-import ./work { Work }
+import ./work { Stamp, Work }
 
 // There's no folder if the environment names none, and then every save fails.
 pub type Saves {
   folder: Path? = none,
   // The last change to each plan, if it couldn't be written. It stands in for that plan's file.
   held: List<Held> = [],
+  // This is about the plan that's open.
+  seen: Seen = Seen {},
   pub readonly is_failing: Bool = false,
 }
 
-data Held { change: Change, since: Moment }
+data Held { change: Change, seen: Seen }
 
-pub type Found = nothing | unreadable | work(Work)
+// What a window knows of one plan's file, since it opened that plan from the folder.
+data Seen {
+  // Of the work that it opened, and of each play, since a save that fails may still have got there.
+  stamps: List<Stamp> = [],
+  // Whether its work goes on from work that was in the folder, so that no file means a wipe.
+  is_from_saved: Bool = false,
+}
 
-pub type Change =
-  | save(Work)
-  // From a window that's leaving the plan. It's dropped if the work has been saved over.
-  | move_cursor(Work)
-  | wipe(PlanId)
+type Found = nothing | damaged | work(Work)
+
+type Change = save(Work) | move_cursor(Work) | wipe(PlanId)
 
 fn Change.id(self) -> PlanId {
   match self {
     :save(changed) | :move_cursor(changed) => changed.id
     :wipe(id) => id
+  }
+}
+
+fn Change.work(self) -> Work? {
+  match self {
+    :save(changed) | :move_cursor(changed) => changed
+    :wipe(_) => none
   }
 }
 
@@ -40,12 +53,23 @@ pub fn Saves.of_user() -> Saves {
 
 fn file_name(id: PlanId) -> Text { "{id.tent.name}-{id.number}.work" }
 
-// Work that's found is as it was written, but may still be impossible for its plan.
-pub fn Saves.find(self, id: PlanId) -> Found {
-  match @held_for(id) {
-    some(:save(changed) | :move_cursor(changed)) => :work(changed)
-    some(:wipe(_)) => :nothing
-    none => read(@folder else return :nothing, file_name(id))
+// Makes this the open plan, and passes any work on it to `resume`, which returns false if that's
+// impossible for the plan. Returns false if the plan has work that couldn't be loaded.
+pub fn Saves.open(edit self, id: PlanId, resume: fn(Work) -> Bool) -> Bool {
+  if @held.first_where(each => each.change.id() == id) is some(held) {
+    @seen = held.seen
+    return resume(held.change.work() else return true)
+  }
+
+  @seen = Seen {}
+  match read(@folder else return true, file_name(id)) catch _ { return false } {
+    :nothing => true
+    :damaged => false
+    :work(found) => {
+      if not resume(found) { return false }
+      @seen = Seen { stamps: [found.stamp], is_from_saved: true }
+      true
+    }
   }
 }
 
@@ -55,14 +79,10 @@ fn Saves.held_for(self, id: PlanId) -> Change? {
 
 // The work that can be read, on every plan, last played first.
 pub fn Saves.all(self) -> List<Work> {
-  var all = List<Work>()
-  for each in @held {
-    if @find(each.change.id()) is :work(found) { all.push(found) }
-  }
-
+  var all = @held.filter_map(each => each.change.work())
   for name in @names() {
     if @folder is some(folder)
-        and read(folder, name) is :work(found)
+        and (read(folder, name) catch _ { continue }) is :work(found)
         and @held_for(found.id) is none {
       all.push(found)
     }
@@ -82,13 +102,16 @@ fn Saves.names(self) -> List<Text> {
   names.filter(name => name.ends_with(".work"))
 }
 
+// Work that's found is as it was written, but may still be impossible for its plan. This fails if
+// there's no telling what the file holds.
 fn read(folder: Path, name: Str) -> Found {
   contents = read_if_whole("{folder}/{name}") catch e {
-    return if e.reason is :missing | :not_folder { :nothing } else { :unreadable }
+    if e.reason is :missing | :not_folder { return :nothing }
+    fail e
   }
 
-  found = Work.from_file(contents else return :unreadable) else return :unreadable
-  if file_name(found.id) == name { :work(found) } else { :unreadable }
+  found = Work.from_file(contents else return :damaged) else return :damaged
+  if file_name(found.id) == name { :work(found) } else { :damaged }
 }
 
 // A damaged file may be of any size, so its header is looked at before it's read into memory.
@@ -98,56 +121,107 @@ fn read_if_whole(path: Path) -> List<u8>? {
   if work.is_whole(header, file.size()) { file.read_all() } else { none }
 }
 
-pub fn Saves.apply(edit self, take change: Change) {
-  // If the work is still to be saved, there's no file to move the cursor in.
-  id = change.id()
-  if change is :move_cursor(seen) and @held_for(id) is some(:save(_)) { change = :save(seen) }
-
-  @held.retain(each => each.change.id() != id)
-  @retry()
-  @write_or_hold(Held { change, since: Clock.now() })
+// Saves a play on the open plan, whatever its file holds.
+pub fn Saves.play(edit self, take work: Work) {
+  @seen.stamps.push(work.stamp)
+  @write_or_hold(:save(work))
 }
 
-// Tries the changes that have failed again, except where another window has played that plan since.
-pub fn Saves.retry(edit self) {
-  folder = @folder else return
-  for each in replace(edit @held, []) {
-    is_outdated = read(folder, file_name(each.change.id())) is :work(found)
-      and found.stamp.played_at > each.since
-    if not is_outdated { @write_or_hold(each) }
+// Wipes the open plan, whatever its file holds.
+pub fn Saves.wipe(edit self, id: PlanId) {
+  @seen.is_from_saved = false
+  @write_or_hold(:wipe(id))
+}
+
+// `work` is the open plan's, if it has any.
+pub fn Saves.leave(edit self, take work: Work?) {
+  if work is some(left) {
+    // If the work is still to be saved, there's no file to move the cursor in.
+    is_unsaved = @held_for(left.id) is some(:save(_))
+    @release(left.id)
+    @held.push(Held {
+      change: if is_unsaved { :save(left) } else { :move_cursor(left) },
+      seen: @seen,
+    })
+  }
+
+  @retry()
+}
+
+fn Saves.release(edit self, id: PlanId) { @held.retain(each => each.change.id() != id) }
+
+fn Saves.write_or_hold(edit self, take change: Change) {
+  @release(change.id())
+  @retry()
+  if not (@write_at_once(change) catch _ { false }) {
+    @held.push(Held { change, seen: @seen })
+    @is_failing = true
   }
 }
 
-fn Saves.write_or_hold(edit self, held: Held) {
-  folder = @folder else return @hold(held)
-  is_written = write(folder, held.change) catch _ { return @hold(held) }
-  if is_written { @is_failing = false }
+// Returns false if there's no folder to write in.
+fn Saves.write_at_once(edit self, change: Change) -> Bool {
+  folder = @folder else return false
+  if not io.exists(folder) {
+    if change is :wipe(_) { return true }
+    @make_folder(folder)
+  }
+
+  // Plays and wipes share the lock, so that they never wait for each other.
+  _lock = io.lock("{folder}/", lock_wait, shared: true)
+  if write(folder, change) { @is_failing = false }
+  @seen.is_from_saved = change is :save(_)
+  true
 }
 
-fn Saves.hold(edit self, held: Held) {
-  @held.push(held)
-  @is_failing = true
+// Writes each held change, or drops it if it has to give way. One that fails stays held.
+fn Saves.retry(edit self) {
+  folder = @folder else return
+  if @held.is_empty() { return }
+
+  // The lock keeps other windows out between looking at a file and writing it. It's taken once, so
+  // that however many plans are held, the wait fits in the time that a signal allows.
+  _lock = {
+    if not io.exists(folder) {
+      if not @held.any(each => each.change is :save(_)) { return @held.clear() }
+      @make_folder(folder)
+    }
+
+    io.lock("{folder}/", lock_wait)
+  } catch _ {
+    return
+  }
+
+  for held in replace(edit @held, []) {
+    {
+      found = read(folder, file_name(held.change.id()))
+      if held.may_replace(found) and write(folder, held.change) { @is_failing = false }
+    } catch _ {
+      @held.push(held)
+    }
+  }
+}
+
+fn Held.may_replace(self, found: Found) -> Bool {
+  match found {
+    :work(saved) => @seen.stamps.has(saved.stamp)
+    :nothing => not @seen.is_from_saved and @change is not :move_cursor(_)
+    :damaged => @change is not :move_cursor(_)
+  }
+}
+
+// Work that went missing along with its folder wasn't wiped.
+fn Saves.make_folder(edit self, folder: Path) {
+  io.make_folders(folder)
+  @seen.is_from_saved = false
+  for edit held in @held { held.seen.is_from_saved = false }
 }
 
 // Returns false if there was nothing to do.
-//
-// The lock keeps saves and wipes out while `move_cursor` looks and then writes. They share it, so
-// that windows where plans are being played never wait for each other.
 fn write(folder: Path, change: Change) -> Bool {
-  if not io.exists(folder) {
-    if change is not :save(_) { return false }
-    io.make_folders(folder)
-  }
-
-  _lock = io.lock("{folder}/", lock_wait, shared: change is not :move_cursor(_))
-  name = file_name(change.id())
-  file: Path = "{folder}/{name}"
+  file: Path = "{folder}/{file_name(change.id())}"
   match change {
-    :save(played) => io.save(file, played.to_file())
-    :move_cursor(seen) => {
-      if not (read(folder, name) is :work(found) and found.stamp == seen.stamp) { return false }
-      io.save(file, seen.to_file())
-    }
+    :save(changed) | :move_cursor(changed) => io.save(file, changed.to_file())
     :wipe(_) => {
       if not io.exists(file) { return false }
       io.remove(file)

@@ -7,23 +7,20 @@ import ./work { Stamp }
 const max_offered = 5
 
 // Opens the plan as it was left, or else afresh.
-pub fn open(take saves: Saves, id: PlanId) -> App {
-  var app = App.deal(id.tent, id.number)
-  match saves.find(id) {
-    :nothing => {}
-    :unreadable => app.message = :unreadable
-    :work(work) => if not app.resume(work) { app.message = :unreadable }
-  }
-
-  app.saves = saves
-  app
-}
+pub fn open(take saves: Saves, id: PlanId) -> App { enter(saves, App.deal(id.tent, id.number)) }
 
 // Opens the unfinished plan that was played last, of this size or of any, or else deals one.
 pub fn open_latest(take saves: Saves, tent: Tent?) -> App {
-  var app = unfinished(saves, 1, id => tent is none or tent == id.tent).first()
-    else App.deal(tent else :small, unused_number(saves, tent else :small))
+  latest = unfinished(saves, 1, id => tent is none or tent == id.tent).first()
+    else return open(saves, unused_id(saves, tent else :small))
 
+  enter(saves, App.new(latest.game.puzzle, latest.id))
+}
+
+// Loads any work into a plan that has just been dealt.
+fn enter(take saves: Saves, take app: App) -> App {
+  id = app.id
+  if not saves.open(id, work => app.resume(work)) { app.message = :unreadable }
   app.saves = saves
   app
 }
@@ -49,24 +46,21 @@ fn unfinished(saves: Saves, count: Size, is_wanted: fn(PlanId) -> Bool) -> List<
 }
 
 // Any number will do for a plan, but a short one is easy to pass on.
-fn unused_number(saves: Saves, tent: Tent) -> Int {
+fn unused_id(saves: Saves, tent: Tent) -> PlanId {
   var number = 1 + Random.below(999_999)
   while saves.has(PlanId { tent, number }) { number += 1 }
-  number
+  PlanId { tent, number }
 }
 
 pub fn save_any_play(edit app: App) {
   if not app.is_save_due { return }
   app.stamp = Stamp { played_at: Clock.now(), edition: Random.below(Int.max_value()) }
   app.is_save_due = false
-  app.saves.apply(:save(app.work() else panic("it has a stamp")))
+  app.saves.play(app.work() else panic("it has a stamp"))
 }
 
 // Leaving isn't playing, so the work keeps its stamp.
-pub fn leave(edit app: App) {
-  work = app.work() else return app.saves.retry()
-  app.saves.apply(:move_cursor(work))
-}
+pub fn leave(edit app: App) { app.saves.leave(app.work()) }
 
 pub fn go_to(edit app: App, id: PlanId) {
   leave(edit app)
@@ -76,10 +70,10 @@ pub fn go_to(edit app: App, id: PlanId) {
 // Leaves this plan for one that has no saved work.
 pub fn deal(edit app: App, tent: Tent) {
   leave(edit app)
-  app = App { ..App.deal(tent, unused_number(app.saves, tent)), saves: app.saves }
+  app = open(app.saves, unused_id(app.saves, tent))
 }
 
 pub fn start_again(edit app: App) {
-  app.saves.apply(:wipe(app.id))
+  app.saves.wipe(app.id)
   app = App { ..App.new(copy app.game.puzzle, app.id), saves: app.saves }
 }

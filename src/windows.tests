@@ -148,7 +148,7 @@ fn set_drive(before: Drive, after: Drive) {
   Fs.denied = []
   if before is :away { io.rename("away", "drive") }
   if after is :away { io.rename("drive", "away") }
-  Fs.free_bytes = if after is :full { 0 } else { 1_000_000 }
+  Fs.fullness = if after is :full { :full } else { :not_full }
   if after is :denies_first_plan { Fs.denied = ["saves/small-1.work", "drive/small-1.work"] }
 }
 
