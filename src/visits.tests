@@ -590,3 +590,34 @@ test "work that failed to save doesn't give way to another window's cursor" {
     expect look_at("small 1").poles() == "6a1 4d1"
   })
 }
+
+// Ends the window by q, Ctrl-C or a signal. Returns its exit code, and all that it printed once it
+// had put the terminal back.
+fn Window.end(self, how: Str = "q") -> (Int?, Text) {
+  match how {
+    "hup" => @process.signal(:hup)
+    "term" => @process.signal(:term)
+    else => @process.type_text(how)
+  }
+
+  code = @process.wait_for_exit(5s)
+  after = @process.terminal_output().cut_text("\x1b[?1049l").1 else panic("it wasn't put back")
+  (code, after.replace("\r", "") + @process.stderr())
+}
+
+test "Not saved shows on every plan while one is unsaved, and q says which" {
+  on_machine(() => {
+    scenarios.main_host().run_function(() => io.make_folders("saves/small-1.work"))
+    window = launch("small 1")
+    for keys in ["6", "ns", "x"] { expect window.press(keys).has("Not saved") }
+    if each(true, false) {
+      expect window.press("n1").has("Not saved")
+      expect window.end() == (1, "bigtop: small 1 wasn't saved\n")
+    } else {
+      scenarios.main_host().run_function(() => io.remove("saves/small-1.work"))
+      expect not window.press("x").has("Not saved")
+      expect window.end() == (0, "")
+      expect look_at("small 1").poles() == "6a1"
+    }
+  })
+}
