@@ -621,3 +621,33 @@ test "Not saved shows on every plan while one is unsaved, and q says which" {
     }
   })
 }
+
+test "however the game ends, it names each plan whose play or wipe wasn't saved, and no other" {
+  set_time_limit(120s)
+  on_machine(() => {
+    for number in 1..=3 { play("small {number}", "xa1") }
+    window = launch("small 1")
+    scenarios.set_disk_fault(:full)
+    expect not window.press(">n1>").has("Not saved") and window.screen().title().ends_with("plan 3")
+
+    (keys, is_wiped, unsaved) = each(
+      ("n1", false, ""),
+      ("x", false, "bigtop: small 3 wasn't saved\n"),
+      ("n1hn2", false, "bigtop: small 2 wasn't saved\n"),
+      ("xn1", true, "bigtop: small 2 wasn't saved\nbigtop: small 3 wasn't saved\n"),
+    )
+    _ = window.press(keys)
+
+    // A full disk doesn't stop a wipe.
+    if is_wiped {
+      scenarios.main_host().edit_disk(disk => disk.denied = ["saves/small-2.work"])
+      _ = window.press("nay")
+    }
+
+    expect window.screen().has("Not saved") == (unsaved != "")
+
+    (how, code) =
+      each(("q", if unsaved == "" { 0 } else { 1 }), ("\x03", 130), ("hup", 129), ("term", 143))
+    expect window.end(how) == (code, unsaved)
+  })
+}

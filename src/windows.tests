@@ -120,6 +120,10 @@ fn ModelWindow.open(edit self, plan: Index, folder: ModelFolder) {
   }
 }
 
+fn ModelWindow.unsaved(self) -> List<Int> {
+  [0, 1].filter(plan => @visits[plan].held is :play(_) | :wipe)
+}
+
 fn plan_id(plan: Index) -> PlanId { PlanId { tent: :small, number: 1 + plan } }
 
 fn take_step(edit app: App, action: Action) {
@@ -184,6 +188,7 @@ test "windows that share a folder keep and lose just what the rules say" (seed: 
     take_step(edit app, action)
     model.take_step(action, number, edit folder)
     expect model.work.matches(app.game.moves(), app.cursor)
+    expect app.saves.is_failing == not model.unsaved().is_empty()
     expect_same_files(folder)
   }
 }
