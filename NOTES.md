@@ -14,6 +14,7 @@
 11. t on a printed roof height marks, for each of the plan's poles, just the squares outside the ring from which it would lift the roof there above that height. It never rubs a mark out, and never puts up or takes down a pole.
 12. Only playing or wiping a plan replaces saved work that my window hasn't seen.
 13. Work that failed to save is kept until it's saved or gives way, whatever the clock says.
+14. While a window holds unsaved work, it says so, on the screen and as it ends.
 
 ## Other rules
 - Distance is counted along rows and columns, so a diagonal neighbour is two squares away.
@@ -48,10 +49,12 @@
 - Each size and number keeps its own poles, pencil marks, hints taken, cursor, picked pole, and all that can be undone and redone.
 - To play a plan is to move, undo, redo or take a hint. It's saved each time, and on leaving. A plan that I never played isn't saved.
 - Work goes in the folder that BIGTOP_SAVES names or, if that's unset or empty, in .local/state/bigtop under my home folder. The folder is made when needed, and nothing is written elsewhere.
-- If saving fails, play goes on, and the top line shows "Not saved" until a save succeeds. The window holds on to that play or wipe, even if I go to another plan, and tries again at each save and on leaving.
+- If saving fails, play goes on. The window holds on to that play or wipe, even if I go to another plan, and tries again at each save and on leaving.
 - A window has seen the work that it opened, when it last opened that plan from the folder, and all that it has saved there since. Another window's change of cursor or picked pole isn't new work.
 - Leaving a plan in any way, or trying a failed save or wipe again, never replaces readable saved work that the window hasn't seen, and never brings back saved work that another window has wiped. The window's own work then gives way: it's dropped, with no warning. A folder that's out of reach isn't a wipe.
-- Leaving saves the cursor and the picked pole, if nothing above forbids it.
+- Leaving saves the cursor and the picked pole, if nothing above forbids it. If that fails, they're held and tried again too, but with no warning.
+- The top line shows "Not saved", on every plan, for as long as the window holds any plan's unsaved play or wipe.
+- If the game ends still holding some, it puts the terminal back, and prints a line such as `bigtop: small 1 wasn't saved` on standard error for each such plan, by size and then number. Then q exits with 1. Ctrl-C and signals keep their statuses.
 
 ### Coming back
 - A plan with saved work opens as I left it, and says "Welcome back." until I play, unless its tent is up.

@@ -38,6 +38,17 @@ fn run_on_screen(edit app: App) -> ui.Ending {
   ending
 }
 
+// Leaves the plan, and names each one that still isn't saved. Returns false if there are any.
+fn finish(edit app: App) -> Bool {
+  visits.leave(edit app)
+  unsaved = app.saves.unsaved()
+  for id in unsaved {
+    io.print_error("bigtop: {id.tent.name} {id.number} wasn't saved")
+  }
+
+  unsaved.is_empty()
+}
+
 fn main() -> u8 {
   options = cli.read<Options>("bigtop") catch e { return cli.report(e) }
   saves = Saves.of_user() catch e { return io.report(2, "bigtop: {e}") }
@@ -47,13 +58,13 @@ fn main() -> u8 {
   }
 
   ending = run_on_screen(edit app) catch e {
-    visits.leave(edit app)
+    _ = finish(edit app)
     return io.report(1, "bigtop: can't use the terminal: {e}")
   }
 
-  visits.leave(edit app)
+  is_all_saved = finish(edit app)
   match ending {
-    :quit => 0
+    :quit => if is_all_saved { 0 } else { 1 }
     :interrupted => 130  // as a shell reports Ctrl-C
   }
 }

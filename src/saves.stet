@@ -11,7 +11,6 @@ pub type Saves {
   held: List<Held> = [],
   // This is about the plan that's open.
   seen: Seen = Seen {},
-  pub readonly is_failing: Bool = false,
 }
 
 data Held { change: Change, seen: Seen }
@@ -75,6 +74,12 @@ pub fn Saves.open(edit self, id: PlanId, resume: fn(Work) -> Bool) -> Bool {
 
 fn Saves.held_for(self, id: PlanId) -> Change? {
   @held.first_where(each => each.change.id() == id)?.change
+}
+
+// The plans that have a play or a wipe held, by size and number. A cursor isn't worth a warning.
+pub fn Saves.unsaved(self) -> List<PlanId> {
+  ids = @held.filter(each => each.change is not :move_cursor(_)).map(each => each.change.id())
+  ids.sorted_by(id => (Int(id.tent), id.number))
 }
 
 // The work that can be read, on every plan, last played first.
@@ -153,10 +158,7 @@ fn Saves.release(edit self, id: PlanId) { @held.retain(each => each.change.id() 
 fn Saves.write_or_hold(edit self, take change: Change) {
   @release(change.id())
   @retry()
-  if not (@write_at_once(change) catch _ { false }) {
-    @held.push(Held { change, seen: @seen })
-    @is_failing = true
-  }
+  if not (@write_at_once(change) catch _ { false }) { @held.push(Held { change, seen: @seen }) }
 }
 
 // Returns false if there's no folder to write in.
@@ -169,7 +171,7 @@ fn Saves.write_at_once(edit self, change: Change) -> Bool {
 
   // Plays and wipes share the lock, so that they never wait for each other.
   _lock = io.lock("{folder}/", lock_wait, shared: true)
-  if write(folder, change) { @is_failing = false }
+  write(folder, change)
   @seen.is_from_saved = change is :save(_)
   true
 }
@@ -195,7 +197,7 @@ fn Saves.retry(edit self) {
   for held in replace(edit @held, []) {
     {
       found = read(folder, file_name(held.change.id()))
-      if held.may_replace(found) and write(folder, held.change) { @is_failing = false }
+      if held.may_replace(found) { write(folder, held.change) }
     } catch _ {
       @held.push(held)
     }
@@ -217,16 +219,10 @@ fn Saves.make_folder(edit self, folder: Path) {
   for edit held in @held { held.seen.is_from_saved = false }
 }
 
-// Returns false if there was nothing to do.
-fn write(folder: Path, change: Change) -> Bool {
+fn write(folder: Path, change: Change) {
   file: Path = "{folder}/{file_name(change.id())}"
   match change {
     :save(changed) | :move_cursor(changed) => io.save(file, changed.to_file())
-    :wipe(_) => {
-      if not io.exists(file) { return false }
-      io.remove(file)
-    }
+    :wipe(_) => if io.exists(file) { io.remove(file) }
   }
-
-  true
 }

@@ -31,5 +31,5 @@ test "a power cut during a save leaves the work from before the move or from aft
   visits.save_any_play(edit app)
   Disk.restart(each(0..10))
   kept = visits.open(in_folder(), id).game
-  expect kept == app.game or (app.saves.is_failing and kept == before)
+  expect kept == app.game or (app.saves.unsaved() == [id] and kept == before)
 }

@@ -47,7 +47,7 @@ fn play_screen(app: App) {
   ui.row(() => {
     ui.label("POLES FOR THE BIG TOP", style: Style { bold: true })
     ui.spacer()
-    if app.saves.is_failing {
+    if not app.saves.unsaved().is_empty() {
       ui.label("Not saved   ", style: Style { color: :red, bold: true })
     }
 

@@ -47,10 +47,22 @@ fn Window.marks(self) -> Map<Int, Text> {
   Map.of(List.filled_by(6, _ => @press("\t")), screen => (Int(screen.in_hand()), screen.marks()))
 }
 
-fn Window.quit(self) {
-  @process.type_text("q")
-  expect @process.wait_for_exit(5s) == 0
+// Ends the window by q, Ctrl-C or a signal. Returns its exit code and its standard error, which
+// has to be all that shows once the terminal has been put back.
+fn Window.end(self, how: Str = "q") -> (Int?, Text) {
+  match how {
+    "hup" => @process.signal(:hup)
+    "term" => @process.signal(:term)
+    else => @process.type_text(how)
+  }
+
+  code = @process.wait_for_exit(5s)
+  after = @process.terminal_output().cut_text("\x1b[?1049l").1 else panic("it wasn't put back")
+  expect after.replace("\r", "") == @process.stderr()
+  (code, @process.stderr())
 }
+
+fn Window.quit(self) { expect @end() == (0, "") }
 
 // Opens a plan, puts up the poles and quits.
 fn play(arguments: Str, sketch: Str) {
@@ -194,7 +206,7 @@ test "if the folder is an ordinary file, play goes on and isn't saved" {
     expect window.screen().has("Not saved") and window.press(">").has("Not saved")
     window.put_up("4d1 3b6")
     expect window.screen().has("The tent is up!") and window.screen().has("Not saved")
-    window.quit()
+    expect window.end() == (1, "bigtop: small 1 wasn't saved\n")
     expect scenarios.read_file("saves") == "mine" and files() == ["saves"]
   })
 }
@@ -445,7 +457,7 @@ test "with no folder to save in, play goes on" {
   scenarios.run(main.main, autostart: false, () => {
     window = launch("small 1")
     expect window.press("6").has("Not saved") and window.press("nsn1").poles() == "6a1"
-    window.quit()
+    expect window.end() == (1, "bigtop: small 1 wasn't saved\n")
     expect files() == []
   })
 }
@@ -589,20 +601,6 @@ test "work that failed to save doesn't give way to another window's cursor" {
     second.quit()
     expect look_at("small 1").poles() == "6a1 4d1"
   })
-}
-
-// Ends the window by q, Ctrl-C or a signal. Returns its exit code, and all that it printed once it
-// had put the terminal back.
-fn Window.end(self, how: Str = "q") -> (Int?, Text) {
-  match how {
-    "hup" => @process.signal(:hup)
-    "term" => @process.signal(:term)
-    else => @process.type_text(how)
-  }
-
-  code = @process.wait_for_exit(5s)
-  after = @process.terminal_output().cut_text("\x1b[?1049l").1 else panic("it wasn't put back")
-  (code, after.replace("\r", "") + @process.stderr())
 }
 
 test "Not saved shows on every plan while one is unsaved, and q says which" {

@@ -188,7 +188,7 @@ test "windows that share a folder keep and lose just what the rules say" (seed: 
     take_step(edit app, action)
     model.take_step(action, number, edit folder)
     expect model.work.matches(app.game.moves(), app.cursor)
-    expect app.saves.is_failing == not model.unsaved().is_empty()
+    expect app.saves.unsaved() == model.unsaved().map(plan => plan_id(plan))
     expect_same_files(folder)
   }
 }
