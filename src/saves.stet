@@ -19,9 +19,13 @@ data Held { change: Change, seen: Seen }
 data Seen {
   // Of the work that it opened, and of each play, since a save that fails may still have got there.
   stamps: List<Stamp> = [],
-  // Whether its work goes on from work that was in the folder, so that no file means a wipe.
-  is_from_saved: Bool = false,
+  // The folder that held the saved work that its own goes on from, if there was any. A missing file
+  // is a wipe only in that folder, since a drive that's away may leave an empty one in its place.
+  saved_in: FolderId? = none,
 }
+
+// An inode, without its device, whose number can change when a drive is plugged in again.
+type FolderId = Int
 
 type Found = nothing | damaged | work(Work)
 
@@ -61,12 +65,14 @@ pub fn Saves.open(edit self, id: PlanId, resume: fn(Work) -> Bool) -> Bool {
   }
 
   @seen = Seen {}
-  match read(@folder else return true, file_name(id)) catch _ { return false } {
+  folder = @folder else return true
+  (saved_in, in_file) = (identify(folder), read(folder, file_name(id))) catch _ { return false }
+  match in_file {
     :nothing => true
     :damaged => false
     :work(found) => {
       if not resume(found) { return false }
-      @seen = Seen { stamps: [found.stamp], is_from_saved: true }
+      @seen = Seen { stamps: [found.stamp], saved_in }
       true
     }
   }
@@ -119,6 +125,8 @@ fn read(folder: Path, name: Str) -> Found {
   if file_name(found.id) == name { :work(found) } else { :damaged }
 }
 
+fn identify(folder: Path) -> FolderId? { io.stat(folder)?.inode }
+
 // A damaged file may be of any size, so its header is looked at before it's read into memory.
 fn read_if_whole(path: Path) -> List<u8>? {
   file = io.open(path)
@@ -128,14 +136,16 @@ fn read_if_whole(path: Path) -> List<u8>? {
 
 // Saves a play on the open plan, whatever its file holds.
 pub fn Saves.play(edit self, take work: Work) {
+  // After a wipe, even one that failed, the work goes on from an empty plan.
+  if @held_for(work.id) is some(:wipe(_)) { @seen.saved_in = none }
   @seen.stamps.push(work.stamp)
   @write_or_hold(:save(work))
 }
 
 // Wipes the open plan, whatever its file holds.
 pub fn Saves.wipe(edit self, id: PlanId) {
-  @seen.is_from_saved = false
   @write_or_hold(:wipe(id))
+  if @held_for(id) is none { @seen.saved_in = none }
 }
 
 // `work` is the open plan's, if it has any.
@@ -171,8 +181,9 @@ fn Saves.write_at_once(edit self, change: Change) -> Bool {
 
   // Plays and wipes share the lock, so that they never wait for each other.
   _lock = io.lock("{folder}/", lock_wait, shared: true)
+  here = identify(folder)
   write(folder, change)
-  @seen.is_from_saved = change is :save(_)
+  @seen.saved_in = here
   true
 }
 
@@ -183,40 +194,43 @@ fn Saves.retry(edit self) {
 
   // The lock keeps other windows out between looking at a file and writing it. It's taken once, so
   // that however many plans are held, the wait fits in the time that a signal allows.
-  _lock = {
-    if not io.exists(folder) {
-      if not @held.any(each => each.change is :save(_)) { return @held.clear() }
-      @make_folder(folder)
-    }
-
-    io.lock("{folder}/", lock_wait)
-  } catch _ {
-    return
-  }
-
-  for held in replace(edit @held, []) {
-    {
-      found = read(folder, file_name(held.change.id()))
-      if held.may_replace(found) { write(folder, held.change) }
-    } catch _ {
-      @held.push(held)
-    }
-  }
+  _lock = @lock_to_retry(folder) catch _ { return }
+  @held.retain(held => not (settle(folder, held) catch _ { false }))
 }
 
-fn Held.may_replace(self, found: Found) -> Bool {
-  match found {
-    :work(saved) => @seen.stamps.has(saved.stamp)
-    :nothing => not @seen.is_from_saved and @change is not :move_cursor(_)
-    :damaged => @change is not :move_cursor(_)
+fn Saves.lock_to_retry(edit self, folder: Path) -> io.Lock {
+  if not io.exists(folder) {
+    @held.retain(each => not (each.change is :wipe(_) and each.seen.saved_in is none))
+    if @held.any(each => each.change is :save(_)) { @make_folder(folder) }
   }
+
+  io.lock("{folder}/", lock_wait)
 }
 
-// Work that went missing along with its folder wasn't wiped.
+// Returns false if the change has to stay held.
+fn settle(folder: Path, held: Held) -> Bool {
+  is_same_folder = held.seen.saved_in is some(known) and identify(folder) == known
+  may_write = match (read(folder, file_name(held.change.id())), held.change) {
+    (:work(saved), _) => held.seen.stamps.has(saved.stamp)
+    (_, :move_cursor(_)) => false
+    (:damaged, _) => true
+    (:nothing, :save(_)) => not is_same_folder
+    // What's to be wiped may be out of reach.
+    (:nothing, :wipe(_)) => return is_same_folder or held.seen.saved_in is none
+  }
+
+  if may_write { write(folder, held.change) }
+  true
+}
+
+// Work that went missing along with its folder wasn't wiped, and the new one may get the same
+// inode.
 fn Saves.make_folder(edit self, folder: Path) {
   io.make_folders(folder)
-  @seen.is_from_saved = false
-  for edit held in @held { held.seen.is_from_saved = false }
+  @seen.saved_in = none
+  for edit held in @held {
+    if held.change is not :wipe(_) { held.seen.saved_in = none }
+  }
 }
 
 fn write(folder: Path, change: Change) {

@@ -83,6 +83,28 @@ fn files() -> List<Text> {
   scenarios.main_host().edit_disk(disk => disk.files.keys().sorted())
 }
 
+fn make_folder(path: Path) {
+  scenarios.main_host().run_function(() => io.make_folders(path))
+}
+
+fn remove_folder(path: Path) {
+  scenarios.main_host().run_function(() => io.remove_tree(path))
+}
+
+fn deny(paths: List<Text>) { scenarios.main_host().edit_disk(disk => disk.denied = paths) }
+
+// Makes the folder a link to one called drive.
+fn link_to_drive() {
+  scenarios.main_host().run_function(() => {
+    io.make_folders("drive")
+    file_details.make_symlink("drive", "saves")
+  })
+}
+
+fn rename(from: Path, to: Path) {
+  scenarios.main_host().run_function(() => io.rename(from, to))
+}
+
 test "a killed game comes back with its poles, marks, hints, and all to undo and redo" {
   on_machine(() => {
     killed = launch("medium 1")
@@ -440,11 +462,11 @@ test "a save or a wipe that failed is tried again, but not over newer work" {
   on_machine(() => {
     play("small 1", "6a1")
     window = launch("small 1")
-    scenarios.main_host().edit_disk(disk => disk.denied = ["saves/small-1.work"])
+    deny(["saves/small-1.work"])
     is_wipe = each(true, false)
     expect window.press(if is_wipe { "naynm" } else { "4nm" }).has("Not saved")
 
-    scenarios.main_host().edit_disk(disk => disk.denied = [])
+    deny([])
     is_played_since = each(true, false)
     if is_played_since { play("small 1", "3a1") }
     window.quit()
@@ -531,18 +553,6 @@ test "looking at unsaved work doesn't let it replace another window's" {
   })
 }
 
-// Makes the folder a link to one called drive.
-fn link_to_drive() {
-  scenarios.main_host().run_function(() => {
-    io.make_folders("drive")
-    file_details.make_symlink("drive", "saves")
-  })
-}
-
-fn rename(from: Path, to: Path) {
-  scenarios.main_host().run_function(() => io.rename(from, to))
-}
-
 test "work that was out of reach isn't replaced by a move that failed to save" {
   on_machine(() => {
     link_to_drive()
@@ -605,14 +615,14 @@ test "work that failed to save doesn't give way to another window's cursor" {
 
 test "Not saved shows on every plan while one is unsaved, and q says which" {
   on_machine(() => {
-    scenarios.main_host().run_function(() => io.make_folders("saves/small-1.work"))
+    make_folder("saves/small-1.work")
     window = launch("small 1")
     for keys in ["6", "ns", "x"] { expect window.press(keys).has("Not saved") }
     if each(true, false) {
       expect window.press("n1").has("Not saved")
       expect window.end() == (1, "bigtop: small 1 wasn't saved\n")
     } else {
-      scenarios.main_host().run_function(() => io.remove("saves/small-1.work"))
+      remove_folder("saves/small-1.work")
       expect not window.press("x").has("Not saved")
       expect window.end() == (0, "")
       expect look_at("small 1").poles() == "6a1"
@@ -638,7 +648,7 @@ test "however the game ends, it names each plan whose play or wipe wasn't saved,
 
     // A full disk doesn't stop a wipe.
     if is_wiped {
-      scenarios.main_host().edit_disk(disk => disk.denied = ["saves/small-2.work"])
+      deny(["saves/small-2.work"])
       _ = window.press("nay")
     }
 
@@ -647,5 +657,65 @@ test "however the game ends, it names each plan whose play or wipe wasn't saved,
     (how, code) =
       each(("q", if unsaved == "" { 0 } else { 1 }), ("\x03", 130), ("hup", 129), ("term", 143))
     expect window.end(how) == (code, unsaved)
+  })
+}
+
+test "a drive that's away and leaves an empty folder in its place isn't a wipe" {
+  on_machine(() => {
+    play("small 1", "6a1")
+    window = launch("small 1")
+    deny(["saves/small-1.work"])
+    is_wipe = each(true, false)
+    expect window.press(if is_wipe { "nay" } else { "4" }).has("Not saved")
+    deny([])
+
+    rename("saves", "away")
+    make_folder("saves")
+    scenarios.set_disk_fault(:full, optional: true)
+    expect window.press("ns").has("Not saved")
+    scenarios.set_disk_fault(:ok)
+    remove_folder("saves")
+    rename("away", "saves")
+    window.quit()
+    expect look_at("small 1").poles() == if is_wipe { "" } else { "4a1" }
+  })
+}
+
+test "a wipe that failed stays held while its folder is missing" {
+  on_machine(() => {
+    play("small 1", "6a1")
+    window = launch("small 1")
+    deny(["saves/small-1.work"])
+    _ = window.press("nay")
+    deny([])
+    rename("saves", "away")
+    expect window.press(each("ns", "nsx")).has("Not saved")
+    expect window.end() == (1, "bigtop: small 1 wasn't saved\n")
+  })
+}
+
+test "a wipe that failed is done once it's plain that there was nothing to wipe" {
+  on_machine(() => {
+    write_file("saves", "mine")
+    window = launch("small 1")
+    expect window.press("6nay").has("Not saved")
+    scenarios.remove_file("saves")
+    window.quit()
+    expect not scenarios.main_host().edit_disk(disk => disk.is_folder("saves"))
+  })
+}
+
+test "all that's held is saved in a new folder if the old one has been deleted" {
+  on_machine(() => {
+    play("small 2", "5a1")
+    play("small 1", "6a1")
+    window = launch("small 1")
+    scenarios.set_disk_fault(:full)
+    _ = window.press(">4n1>4")
+    remove_folder("saves")
+    expect window.press(each("", "ns")).has("Not saved")
+    scenarios.set_disk_fault(:ok)
+    window.quit()
+    expect look_at("small 1").poles() == "6a1 4b1" and look_at("small 2").poles() == "5a1 4b1"
   })
 }
