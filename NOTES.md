@@ -52,7 +52,7 @@
 - If saving fails, play goes on. The window holds on to that play or wipe, even if I go to another plan, and tries again at each save and on leaving.
 - A window has seen the work that it opened, when it last opened that plan from the folder, and all that it has saved there since. Another window's change of cursor or picked pole isn't new work.
 - Leaving a plan in any way, or trying a failed save or wipe again, never replaces readable saved work that the window hasn't seen, and never brings back saved work that another window has wiped. The window's own work then gives way: it's dropped, with no warning. A folder that's out of reach isn't a wipe, and nor is a deleted one, or an empty one that stands in its place.
-- Leaving saves the cursor and the picked pole, if nothing above forbids it. If that fails, they're held and tried again too, but with no warning.
+- Leaving saves the cursor and the picked pole, if nothing above forbids it. Where I only looked, it never makes a file or replaces a damaged one. If leaving can't save them, they're held and tried again too, but with no warning.
 - The top line shows "Not saved", on every plan, for as long as the window holds any plan's unsaved play or wipe.
 - If the game ends still holding some, it puts the terminal back, and prints a line such as `bigtop: small 1 wasn't saved` on standard error for each such plan, by size and then number. Then q exits with 1. Ctrl-C and signals keep their statuses.
 

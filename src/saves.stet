@@ -1,7 +1,7 @@
 // The folder of saved work, which has a file for each plan that has been played.
 import io
 import settings
-import ./generate { PlanId }
+import ./generate { PlanId, generate }
 import ./work { Stamp, Work }
 
 // There's no folder if the environment names none, and then every save fails.
@@ -19,6 +19,8 @@ data Held { change: Change, seen: Seen }
 data Seen {
   // Of the work that it opened, and of each play, since a save that fails may still have got there.
   stamps: List<Stamp> = [],
+  // Whether it has played or wiped the plan. One that only looked leaves a damaged file alone.
+  is_changed_here: Bool = false,
   // The folder that held the saved work that its own goes on from, if there was any. A missing file
   // is a wipe only in that folder, since a drive that's away may leave an empty one in its place.
   saved_in: FolderId? = none,
@@ -166,6 +168,7 @@ pub fn Saves.leave(edit self, take work: Work?) {
 fn Saves.release(edit self, id: PlanId) { @held.retain(each => each.change.id() != id) }
 
 fn Saves.write_or_hold(edit self, take change: Change) {
+  @seen.is_changed_here = true
   @release(change.id())
   @retry()
   if not (@write_at_once(change) catch _ { false }) { @held.push(Held { change, seen: @seen }) }
@@ -201,7 +204,9 @@ fn Saves.retry(edit self) {
 fn Saves.lock_to_retry(edit self, folder: Path) -> io.Lock {
   if not io.exists(folder) {
     @held.retain(each => not (each.change is :wipe(_) and each.seen.saved_in is none))
-    if @held.any(each => each.change is :save(_)) { @make_folder(folder) }
+    if @held.any(each => each.seen.is_changed_here and each.change is not :wipe(_)) {
+      @make_folder(folder)
+    }
   }
 
   io.lock("{folder}/", lock_wait)
@@ -209,18 +214,26 @@ fn Saves.lock_to_retry(edit self, folder: Path) -> io.Lock {
 
 // Returns false if the change has to stay held.
 fn settle(folder: Path, held: Held) -> Bool {
-  is_same_folder = held.seen.saved_in is some(known) and identify(folder) == known
-  may_write = match (read(folder, file_name(held.change.id())), held.change) {
-    (:work(saved), _) => held.seen.stamps.has(saved.stamp)
-    (_, :move_cursor(_)) => false
-    (:damaged, _) => true
-    (:nothing, :save(_)) => not is_same_folder
-    // What's to be wiped may be out of reach.
-    (:nothing, :wipe(_)) => return is_same_folder or held.seen.saved_in is none
+  seen = held.seen
+  is_same_folder = seen.saved_in is some(known) and identify(folder) == known
+  may_write = match read(folder, file_name(held.change.id())) {
+    :work(saved) => seen.stamps.has(saved.stamp) or (seen.is_changed_here and is_impossible(saved))
+    :damaged => seen.is_changed_here
+    :nothing => match held.change {
+      :save(_) => not is_same_folder
+      // No play is at stake, so this takes no chance on undoing a wipe in some other folder.
+      :move_cursor(_) => seen.is_changed_here and seen.saved_in is none
+      // What's to be wiped may be out of reach.
+      :wipe(_) => return is_same_folder or seen.saved_in is none
+    }
   }
 
   if may_write { write(folder, held.change) }
   true
+}
+
+fn is_impossible(saved: Work) -> Bool {
+  saved.replay(generate(saved.id.tent, saved.id.number)) is none
 }
 
 // Work that went missing along with its folder wasn't wiped, and the new one may get the same

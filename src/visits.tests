@@ -719,3 +719,80 @@ test "all that's held is saved in a new folder if the old one has been deleted" 
     expect look_at("small 1").poles() == "6a1 4b1" and look_at("small 2").poles() == "5a1 4b1"
   })
 }
+
+// Cuts small 1's file short, or gives it a new stamp and a move that's impossible.
+fn damage_small_1() {
+  file = read_file_bytes("saves/small-1.work") else panic("it was saved")
+  saved = work.Work.from_file(file) else panic("it can be read")
+  stamp = work.Stamp { ..saved.stamp, edition: -1 }
+  impossible = work.Work { ..saved, stamp, moves: [:place(poles_at("4c2")[0])] }
+  write_file("saves/small-1.work", each(copy file[..20], impossible.to_file()))
+}
+
+test "held work doesn't give way to a damaged file" {
+  on_machine(() => {
+    play("small 1", "6a1")
+    is_damaged_first = each(true, false)
+    if is_damaged_first { damage_small_1() }
+    window = launch("small 1")
+    scenarios.set_disk_fault(:full)
+    expect window.press("4").has("Not saved")
+    scenarios.set_disk_fault(:ok)
+    if not is_damaged_first { damage_small_1() }
+    window.quit()
+    expect look_at("small 1").poles() == "4a1"
+  })
+}
+
+test "leaving puts back work that was damaged or went with its folder, if I played it there" {
+  on_machine(() => {
+    play("small 1", "6a1")
+    window = launch("small 1")
+    is_played = each(true, false)
+    _ = window.press(if is_played { "4>" } else { ">" })
+    is_deleted = each(true, false)
+    if is_deleted { remove_folder("saves") } else { damage_small_1() }
+    window.quit()
+    kept = look_at("small 1")
+    expect kept.poles() == if is_played { "4a1" } else { "" }
+    expect kept.has("couldn't be read") == not (is_played or is_deleted)
+  })
+}
+
+test "a save or a wipe that failed after it reached the folder isn't taken for another window's" {
+  on_machine(() => {
+    play("small 1", "6a1")
+    window = launch("small 1")
+    is_wipe = each(true, false)
+    before = read_file_bytes("saves/small-1.work")
+
+    // The last sync is the folder's.
+    scenarios.set_disk_fault(if is_wipe { :error } else { :error_after(1) }, checks_next_run: false)
+    expect window.press(if is_wipe { "nay" } else { "3" }).has("Not saved")
+    expect read_file_bytes("saves/small-1.work") != before
+    scenarios.set_disk_fault(:full)
+    expect window.press(">4").has("Not saved")
+    scenarios.set_disk_fault(:ok)
+    window.quit()
+    expect look_at("small 1").poles() == if is_wipe { "4b1" } else { "3a1 4b1" }
+  })
+}
+
+test "however their saves interleave, held work never overwrites a new play" {
+  set_time_limit(120s)
+  on_machine(() => {
+    play("small 1", "6a1")
+    (holding, busy) = (launch("small 1"), launch("small 1"))
+    scenarios.set_disk_fault(:full)
+    _ = holding.press("3")
+    scenarios.set_disk_fault(:slow(10ms))
+    delay = each(-25, -15, -5, 0, 5, 15, 25)
+    (sooner, later) = if delay < 0 { (busy, holding) } else { (holding, busy) }
+    sooner.process.type_text(if delay < 0 { "4" } else { "q" })
+    wait(1ms * delay.abs())
+    later.process.type_text(if delay < 0 { "q" } else { "4" })
+    expect holding.process.wait_for_exit(5s) == 0
+    wait(1s)
+    expect look_at("small 1").poles() == "4a1"
+  })
+}
