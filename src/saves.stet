@@ -80,6 +80,9 @@ pub fn Saves.open(edit self, id: PlanId, resume: fn(Work) -> Bool) -> Bool {
   }
 }
 
+// Turns to a plan that has no saved work.
+pub fn Saves.open_new(edit self) { @seen = Seen {} }
+
 fn Saves.held_for(self, id: PlanId) -> Change? {
   @held.first_where(each => each.change.id() == id)?.change
 }

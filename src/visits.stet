@@ -12,9 +12,14 @@ pub fn open(take saves: Saves, id: PlanId) -> App { enter(saves, App.deal(id.ten
 // Opens the unfinished plan that was played last, of this size or of any, or else deals one.
 pub fn open_latest(take saves: Saves, tent: Tent?) -> App {
   latest = unfinished(saves, 1, id => tent is none or tent == id.tent).first()
-    else return open(saves, unused_id(saves, tent else :small))
+    else return open_new(saves, tent else :small)
 
   enter(saves, App.new(latest.game.puzzle, latest.id))
+}
+
+fn open_new(take saves: Saves, tent: Tent) -> App {
+  saves.open_new()
+  App { ..App.deal(tent, unused_number(saves, tent)), saves }
 }
 
 // Loads any work into a plan that has just been dealt.
@@ -46,10 +51,10 @@ fn unfinished(saves: Saves, count: Size, is_wanted: fn(PlanId) -> Bool) -> List<
 }
 
 // Any number will do for a plan, but a short one is easy to pass on.
-fn unused_id(saves: Saves, tent: Tent) -> PlanId {
+fn unused_number(saves: Saves, tent: Tent) -> Int {
   var number = 1 + Random.below(999_999)
   while saves.has(PlanId { tent, number }) { number += 1 }
-  PlanId { tent, number }
+  number
 }
 
 pub fn save_any_play(edit app: App) {
@@ -70,7 +75,7 @@ pub fn go_to(edit app: App, id: PlanId) {
 // Leaves this plan for one that has no saved work.
 pub fn deal(edit app: App, tent: Tent) {
   leave(edit app)
-  app = open(app.saves, unused_id(app.saves, tent))
+  app = open_new(app.saves, tent)
 }
 
 pub fn start_again(edit app: App) {

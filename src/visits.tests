@@ -796,3 +796,26 @@ test "however their saves interleave, held work never overwrites a new play" {
     expect look_at("small 1").poles() == "4a1"
   })
 }
+
+test "a new plan has no work that couldn't be read, even in a folder that can't be" {
+  on_machine(() => {
+    play("small 1", "6a1")
+    scenarios.main_host().run_function(() => file_details.chmod("saves", 0))
+    window = launch("")
+    expect window.screen().message().starts_with("Place every pole")
+    expect window.press("ns").message().starts_with("Place every pole")
+    window.quit()
+  })
+}
+
+test "a new plan's work is held, though the last plan's was saved" {
+  on_machine(() => {
+    window = launch("small 1")
+    _ = window.press("6")
+    scenarios.set_disk_fault(:full)
+    title = window.press("nsx").title()
+    scenarios.set_disk_fault(:ok)
+    window.quit()
+    expect look_at("").title() == title
+  })
+}
