@@ -1,5 +1,8 @@
 # Notes
 
+## Open questions
+- **Should a wipe be held if its folder has been moved away?** If the folder's name then leads nowhere at all, or to an empty folder, n, a and y find nothing to wipe and give no warning, and the work is back when the folder is. Rule 14 could be read as asking for "Not saved". But this is one of the reviews' other cases, which the ticket leaves as they are. Through a link to a drive that's away, the wipe is held.
+
 ## Rules that must always hold
 1. The roof on every square is exactly the greatest height that any pole gives it, and never below the ground.
 2. Every plan that I'm dealt has exactly one solution, counting equal poles as interchangeable.
@@ -47,7 +50,7 @@
 
 ### Saving
 - Each size and number keeps its own poles, pencil marks, hints taken, cursor, picked pole, and all that can be undone and redone.
-- To play a plan is to move, undo, redo or take a hint. It's saved each time, and on leaving. A plan that I never played isn't saved.
+- To play a plan is to move, undo, redo or take a hint. It's saved each time, at once. A plan that I never played isn't saved.
 - Work goes in the folder that BIGTOP_SAVES names or, if that's unset or empty, in .local/state/bigtop under my home folder. The folder is made when needed, and nothing is written elsewhere.
 - If saving fails, play goes on. The window holds on to that play or wipe, even if I go to another plan, and tries again at each save and on leaving.
 - A window has seen the work that it opened, when it last opened that plan from the folder, and all that it has saved there since. Another window's change of cursor or picked pole isn't new work.

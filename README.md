@@ -27,7 +27,13 @@ It needs a UTF-8 terminal of at least 80 by 24. Color helps, but isn't needed.
 ## Your work is kept
 Each size and number keeps its own poles, pencil marks, hints, cursor, picked pole, and all that can be undone and redone. It's saved whenever you move, undo, redo or take a hint, and when you leave. It goes in the folder that `BIGTOP_SAVES` names, or else in `~/.local/state/bigtop`, in a file such as `large-1.work`.
 
-If saving fails, you can play on, and the top line shows "Not saved" until a save succeeds. Damaged work is never loaded: that plan starts afresh when you open it by number, and says so. With one plan in two windows, the last save wins, but a window where you only looked never overwrites one where you played. Starting a plan again wipes it from any window.
+If saving fails, you can play on. The window holds that work, and tries again at each save and whenever you leave a plan. Until it's all saved, the top line shows "Not saved" on every plan. If the game ends first, it prints a line such as `bigtop: small 1 wasn't saved` for each plan, and q exits with 1.
+
+Several windows can share the folder. Leaving a plan, or trying a failed save or wipe again, never replaces readable work that the window hasn't seen, or brings back work that another window has wiped. The window's own work is then dropped, with no warning. There are two limits:
+- A move, undo, redo or hint is saved at once, even from an old window, so the last play wins. Starting a plan again likewise wipes it from any window.
+- Held work may still be saved if its plan had no saved work before and has none now, though another window played and wiped it in between.
+
+Damaged work is never loaded: that plan starts afresh when you open it by number, and says so.
 
 ## What's proved
 The proofs cover the puzzle and the moves that you make in it. What the screen shows, which move each key makes, and how work gets to the disk and back are only tested.
@@ -41,7 +47,7 @@ The proofs cover the puzzle and the moves that you make in it. What the screen s
 - **Pencilling in a measurement.** For each of the plan's poles, t marks just the squares outside the ring from which that pole would lift the roof above the printed height. On a square with no roof height, it marks nothing. It never marks a pole's square in any solution, rubs out a mark, or changes the poles, the hints taken, the cursor or the picked pole. It's a move exactly when it adds a mark.
 - **Winning.** The game counts as won exactly when the given poles are all up, the ring is clear, the trapeze has room and every measurement is met.
 - **Undo and redo.** Undo gives exactly the poles and pencil marks from before a move, and redo exactly those from after it. Neither changes the hints taken. You can undo as far back as the empty ground, and redo all that you undid until you make a new move.
-- **Loading work.** Decoding a file and replaying its moves never crash the game, whatever the file holds. Work is loaded whole or not at all, and gives only a position that legal moves lead to, with the cursor on the ground and one of the plan's poles picked. If your work is read back unchanged and accepted, you get the poles, marks and hints that you left, and all that could be undone and redone. That it is kept, read back and accepted is only tested, and so is putting back the cursor and the picked pole. REVIEWS.md lists the known ways to lose work.
+- **Loading work.** Decoding a file and replaying its moves never crash the game, whatever the file holds. Work is loaded whole or not at all, and gives only a position that legal moves lead to, with the cursor on the ground and one of the plan's poles picked. If your work is read back unchanged and accepted, you get the poles, marks and hints that you left, and all that could be undone and redone. That it is kept, read back and accepted is only tested, and so is putting back the cursor and the picked pole.
 
 ## What's checked as each plan is made
 The generator throws away a plan that fails any of these, and it's proved that none gets past.
@@ -61,6 +67,7 @@ The search for measurements to weigh together has no proof, so each group that i
 - The keys, what t says when it's refused, where u and r put the cursor, the order of the hints and all else that's drawn. After generated keys, including t, u, r and c, the poles, marks, cursor, picked pole, roof heights, signs and win on the screen are compared with a plain model.
 - That good work is read back and accepted, and that a file is refused if it's cut short or has a bit changed. Garbling is caught by a 32-bit checksum.
 - When work is saved, which plan opens, the list under n and starting again. The tests run the real `main` in several windows on a simulated disk, with kills, signals and a full disk, and cut the power during a save.
+- That a window never saves over work that it hasn't seen except by playing, keeps what failed to save, and says so. Two windows take drawn steps beside a plain model of those rules, while the drive fills up or goes away and the clock jumps about. What's printed at the end is tested for q, Ctrl-C, SIGHUP and SIGTERM.
 
 The tests also compare plans and hints with a separate solver that tries every arrangement, and play a large tent to the end in the built program, which they kill on the way.
 
@@ -72,7 +79,7 @@ The tests also compare plans and hints with a separate solver that tries every a
 | reasons | What it takes for a hint's reason to be true, and for t to mark a square |
 | puzzle, generate | Plans that have one solution, and how they're made |
 | game, app | The player's poles, marks, hints and moves, and the state of the interface |
-| work, saves | A plan's work as it's saved, and the folder that holds it |
+| work, saves | A plan's work as it's saved, the folder that holds it, and what's held when saving fails |
 | visits | Opening a plan, saving it as it's played, and leaving it |
 | view, words | The screen, its keys and its sentences |
 | ground_view, side_view, skyline, paints | The two pictures |

@@ -1,4 +1,5 @@
 # Reviews
+The ticket "Five ways that I lose my work" has since settled bugs 1 and 2, the first review's cases 1 to 3 and the second's case 1. Bug 3 is now a limit that README.md gives. The other cases stay as they are.
 
 ## 2027-01-07, of 5b30019
 One bug, in saving. None was found in the puzzle, the hints, t or undo.
