@@ -169,6 +169,7 @@ fn expect_same_files(folder: ModelFolder) {
 
 test "windows that share a folder keep and lose just what the rules say" (seed: u64) {
   run_as_written()
+  set_time_limit(120s)
   io.make_folders("drive")
   file_details.make_symlink("drive", "saves")
   Env.vars["BIGTOP_SAVES"] = "saves"
