@@ -1,8 +1,5 @@
 # Notes
 
-## Open questions
-- **Should a wipe be held if its folder has been moved away?** If the folder's name then leads nowhere at all, or to an empty folder, n, a and y find nothing to wipe and give no warning, and the work is back when the folder is. Rule 14 could be read as asking for "Not saved". But this is one of the reviews' other cases, which the ticket leaves as they are. Through a link to a drive that's away, the wipe is held.
-
 ## Rules that must always hold
 1. The roof on every square is exactly the greatest height that any pole gives it, and never below the ground.
 2. Every plan that I'm dealt has exactly one solution, counting equal poles as interchangeable.
@@ -60,7 +57,7 @@
 - If the game ends still holding some, it puts the terminal back, and prints a line such as `bigtop: small 1 wasn't saved` on standard error for each such plan, by size and then number. Then q exits with 1. Ctrl-C and signals keep their statuses.
 
 ### Coming back
-- A plan with saved work opens as I left it, and says "Welcome back." until I play, unless its tent is up.
+- A plan with saved work opens as I left it, and says "Welcome back.", unless its tent is up. That stays while I move the cursor or pick a pole. It goes for good when I play, when a key is refused, or when I place a pole where it already stands.
 - A size and a number open that plan, even a finished one. A size alone opens the unfinished plan of that size that I played last, and no arguments that of any size. If there's none, a new plan is dealt.
 - "Played last" goes by the computer's clock. Opening a plan, or leaving it, doesn't count as playing it.
 - In the box that n opens, s, m and l deal a plan with no saved work, and 1 to 5 open the other unfinished plans, last played first.

@@ -29,9 +29,11 @@ Each size and number keeps its own poles, pencil marks, hints, cursor, picked po
 
 If saving fails, you can play on. The window holds that work, and tries again at each save and whenever you leave a plan. Until it's all saved, the top line shows "Not saved" on every plan. If the game ends first, it prints a line such as `bigtop: small 1 wasn't saved` for each plan, and q exits with 1.
 
-Several windows can share the folder. Leaving a plan, or trying a failed save or wipe again, never replaces readable work that the window hasn't seen, or brings back work that another window has wiped. The window's own work is then dropped, with no warning. There are two limits:
+Several windows can share the folder. Leaving a plan, or trying a failed save or wipe again, never replaces readable work that the window hasn't seen, or brings back work that another window has wiped. The window's own work is then dropped, with no warning. There are four limits:
 - A move, undo, redo or hint is saved at once, even from an old window, so the last play wins. Starting a plan again likewise wipes it from any window.
 - Held work may still be saved if its plan had no saved work before and has none now, though another window played and wiped it in between.
+- If you start a plan again while the folder has been moved away, the game finds nothing to wipe and gives no warning. The old work is back when the folder is.
+- A plan's file can't be a symbolic link, though the folder can. The game says that the work couldn't be read, can't save that plan, and leaves the linked file alone.
 
 Damaged work is never loaded: that plan starts afresh when you open it by number, and says so.
 
