@@ -1,109 +1,15 @@
 // These tests run the real main, in windows that share a simulated disk.
 import file_details
-import io
-import extra/tui
-import server/scenarios { HostProcess, read_file_bytes, start_command, wait, write_file }
+import server/scenarios { read_file_bytes, wait, write_file }
 import ./main
-import ./screens { Screen, with_arrows }
+import ./scenes/machine {
+  deny, files, has_folder, launch, link_to_drive, look_at, make_folder, on_machine, play,
+  remove_folder, rename,
+}
 import ./sketches { at, poles_at }
 import ./work
 
 with scenarios
-
-fn on_machine(scene: fn()) {
-  scenarios.run(main.main, autostart: false, settings: ["BIGTOP_SAVES=saves"], scene)
-}
-
-type Window { process: HostProcess }
-
-fn launch(arguments: Str) -> Window {
-  window = Window { process: start_command(arguments, has_terminal: true) }
-  wait(100ms)
-  window
-}
-
-fn Window.screen(self) -> Screen {
-  var pane = tui.Pane.new(80, 24, 0)
-  _ = pane.push(@process.terminal_output().bytes)
-  Screen.of(pane.frame(0))
-}
-
-fn Window.press(self, keys: Str) -> Screen {
-  @process.type_text(with_arrows(keys))
-  wait(100ms)
-  @screen()
-}
-
-fn Window.press_on(self, square: Str, keys: Str = "") -> Screen {
-  @press(@screen().keys_to(at(square)) + keys)
-}
-
-fn Window.put_up(self, sketch: Str) {
-  for word in sketch.words() { _ = @press_on(word[1..], word[..1]) }
-}
-
-// The marks for each height. No tent has more than six.
-fn Window.marks(self) -> Map<Int, Text> {
-  Map.of(List.filled_by(6, _ => @press("\t")), screen => (Int(screen.in_hand()), screen.marks()))
-}
-
-// Ends the window by q, Ctrl-C or a signal. Returns its exit code and its standard error, which
-// has to be all that shows once the terminal has been put back.
-fn Window.end(self, how: Str = "q") -> (Int?, Text) {
-  match how {
-    "hup" => @process.signal(:hup)
-    "term" => @process.signal(:term)
-    else => @process.type_text(how)
-  }
-
-  code = @process.wait_for_exit(5s)
-  after = @process.terminal_output().cut_text("\x1b[?1049l").1 else panic("it wasn't put back")
-  expect after.replace("\r", "") == @process.stderr()
-  (code, @process.stderr())
-}
-
-fn Window.quit(self) { expect @end() == (0, "") }
-
-// Opens a plan, puts up the poles and quits.
-fn play(arguments: Str, sketch: Str) {
-  window = launch(arguments)
-  window.put_up(sketch)
-  window.quit()
-}
-
-// What a new window shows, which is then quit.
-fn look_at(arguments: Str) -> Screen {
-  window = launch(arguments)
-  screen = window.screen()
-  window.quit()
-  screen
-}
-
-fn files() -> List<Text> {
-  scenarios.main_host().edit_disk(disk => disk.files.keys().sorted())
-}
-
-fn make_folder(path: Path) {
-  scenarios.main_host().run_function(() => io.make_folders(path))
-}
-
-fn remove_folder(path: Path) {
-  scenarios.main_host().run_function(() => io.remove_tree(path))
-}
-
-fn deny(paths: List<Text>) { scenarios.main_host().edit_disk(disk => disk.denied = paths) }
-
-// Makes the folder a link to one called drive.
-fn link_to_drive() {
-  scenarios.main_host().run_function(() => {
-    io.make_folders("drive")
-    file_details.make_symlink("drive", "saves")
-  })
-}
-
-fn rename(from: Path, to: Path) {
-  scenarios.main_host().run_function(() => io.rename(from, to))
-}
 
 test "a killed game comes back with its poles, marks, hints, and all to undo and redo" {
   on_machine(() => {
@@ -179,7 +85,7 @@ test "a plan that was never played isn't saved" {
     window = launch("small 1")
     _ = window.press("ur9c\x7f\t>>v6t?\r")
     window.quit()
-    expect files() == [] and not scenarios.main_host().edit_disk(disk => disk.is_folder("saves"))
+    expect files() == [] and not has_folder()
     expect look_at("small 1").message().starts_with("Place every pole")
   })
 }
@@ -350,7 +256,7 @@ test "a window where I haven't played wipes what another has saved" {
 test "starting again makes no folder, and nothing fails" {
   on_machine(() => {
     expect not launch("small 1").press("nay").has("Not saved")
-    expect not scenarios.main_host().edit_disk(disk => disk.is_folder("saves"))
+    expect not has_folder()
   })
 }
 
@@ -701,7 +607,7 @@ test "a wipe that failed is done once it's plain that there was nothing to wipe"
     expect window.press("6nay").has("Not saved")
     scenarios.remove_file("saves")
     window.quit()
-    expect not scenarios.main_host().edit_disk(disk => disk.is_folder("saves"))
+    expect not has_folder()
   })
 }
 
