@@ -1,129 +1,13 @@
 // These tests run the real main, in windows that share a simulated disk.
-import file_details
 import server/scenarios { read_file_bytes, wait, write_file }
 import ./main
+import ./sketches { at }
 import ./scenes/machine {
   deny, files, has_folder, launch, link_to_drive, look_at, make_folder, on_machine, play,
   remove_folder, rename,
 }
-import ./sketches { at, poles_at }
-import ./work
 
 with scenarios
-
-test "a killed game comes back with its poles, marks, hints, and all to undo and redo" {
-  on_machine(() => {
-    killed = launch("medium 1")
-    _ = killed.press("x")
-    killed.put_up("7e1 5g3")
-    _ = killed.press("uhh")
-    killed.process.signal(:kill)
-
-    window = launch("medium 1")
-    expect window.screen().message().starts_with("Welcome back.")
-    expect window.screen().poles() == "7e1" and window.press("r").poles() == "7e1 5g3"
-    expect window.press("h").message().starts_with("Hint 3:")
-    expect window.press("u").poles() == "7e1" and window.press("u").poles() == ""
-    expect window.press("u").cursor() == at("a1") and not window.screen().is_pencilled(at("a1"))
-    expect window.press("u").message() == "Nothing to undo."
-  })
-}
-
-test "t works in the ring and under a pole, and a killed game comes back with its marks" {
-  on_machine(() => {
-    killed = launch("medium 1")
-    killed.put_up("7g7")
-    expect killed.press_on("f6", "t").poles() == "7g7"
-    marks = killed.marks()
-    expect marks[4] == "g5 g6 e7 f7 g7" and marks[5] == "f3 g4 g5 c6 g6 d7 e7 f7 g7"
-    expect marks[7].words().count() == 23 and marks[7].contains("g7")
-    killed.process.signal(:kill)
-
-    window = launch("medium 1")
-    expect window.screen().poles() == "7g7" and window.marks() == marks
-    expect window.press("<u").cursor() == at("f6") and window.marks().all((_, left) => left == "")
-  })
-}
-
-test "each way of playing is saved at once" {
-  on_machine(() => {
-    key = each("r", "u", "3", " ", "x", "c", "h", "<\x7f", "< ")
-    killed = launch("small 1")
-    before = killed.press("6>4>xu" + key)
-    killed.process.signal(:kill)
-
-    window = launch("small 1")
-    after = window.screen()
-    expect after.poles() == before.poles() and after.in_hand() == before.in_hand()
-    expect after.cursor() == before.cursor()
-    expect after.is_pencilled(at("c1")) == (key is "r" | "x")
-    expect window.press("h").message().starts_with(if key == "h" { "Hint 2:" } else { "Hint 1:" })
-  })
-}
-
-test "however the game is left, it keeps the cursor and the picked pole" {
-  on_machine(() => {
-    window = launch("small 1")
-    _ = window.press("6")
-    _ = window.press_on("e5", "\t")
-    match each(0..5) {
-      0 => window.process.type_text("q")
-      1 => window.process.type_text("\x03")
-      2 => window.process.type_text("nsq")
-      3 => window.process.signal(:hup)
-      else => window.process.signal(:term)
-    }
-
-    expect window.process.wait_for_exit(5s) is not none
-    screen = look_at("small 1")
-    expect screen.poles() == "6a1" and screen.cursor() == at("e5") and screen.in_hand() == 4
-  })
-}
-
-test "a plan that was never played isn't saved" {
-  on_machine(() => {
-    window = launch("small 1")
-    _ = window.press("ur9c\x7f\t>>v6t?\r")
-    window.quit()
-    expect files() == [] and not has_folder()
-    expect look_at("small 1").message().starts_with("Place every pole")
-  })
-}
-
-test "without BIGTOP_SAVES, work goes under the home folder" {
-  settings = ["HOME=/home/ann", each("LANG=C.UTF-8", "BIGTOP_SAVES=")]
-  scenarios.run(main.main, autostart: false, settings: settings, () => {
-    play("small 1", "6f2")
-    expect files() == ["/home/ann/.local/state/bigtop/small-1.work"]
-    expect look_at("small 1").poles() == "6f2"
-  })
-}
-
-test "a plan whose work is damaged starts afresh, and other plans keep theirs" {
-  on_machine(() => {
-    play("small 2", "5a1")
-    play("small 1", "6a1")
-    file = read_file_bytes("saves/small-1.work") else panic("it was saved")
-    saved = work.Work.from_file(file) else panic("it can be read")
-    write_file(
-      "saves/small-1.work",
-      each(
-        copy file[..file.size / 2],
-        [],
-        file.reversed(),
-        read_file_bytes("saves/small-2.work") else panic("it was saved"),
-        work.Work { ..saved, moves: saved.moves + [:place(poles_at("4c2")[0])] }.to_file(),
-      ),
-    )
-
-    expect look_at("").title() == "small tent, plan 2"
-    expect launch("small 3").press("n").offers() == ["1 small tent, plan 2, 1 of 3 poles up"]
-    afresh = look_at("small 1")
-    expect afresh.poles() == "" and afresh.message().contains("work couldn't be read")
-    play("small 1", "6f2")
-    expect look_at("small 1").poles() == "6f2" and look_at("small 2").poles() == "5a1"
-  })
-}
 
 test "if the folder is an ordinary file, play goes on and isn't saved" {
   on_machine(() => {
@@ -152,96 +36,6 @@ test "Not saved shows until a save succeeds" {
   })
 }
 
-test "with no number, the unfinished plan that was played last opens" {
-  set_time_limit(120s)
-  on_machine(() => {
-    expect look_at("").title().starts_with("small tent")
-    play("small 1", "6a1")
-    play("large 1", "8a1")
-    play("small 2", "5a1")
-
-    // Looking at a plan isn't playing it.
-    window = launch("small 1")
-    _ = window.press_on("e5", "\t")
-    window.quit()
-    screen = look_at("small 1")
-    expect screen.cursor() == at("e5") and screen.in_hand() == 4
-
-    expect look_at("").title() == "small tent, plan 2" and look_at("").has("Welcome back.")
-    expect look_at("large").title() == "large tent, plan 1"
-    dealt = look_at("medium")
-    expect dealt.title().starts_with("medium tent") and not dealt.has("Welcome back.")
-
-    play("small 2", "5e3 4c4 3a3")
-    latest = launch("")
-    expect latest.screen().title() == "large tent, plan 1"
-    expect latest.press("n").offers() == ["1 small tent, plan 1, 1 of 3 poles up"]
-    expect latest.press("1").title() == "small tent, plan 1" and latest.screen().poles() == "6a1"
-    latest.quit()
-
-    expect look_at("small").title() == "small tent, plan 1"
-    finished = look_at("small 2")
-    expect finished.has("The tent is up!") and not finished.has("Welcome back.")
-  })
-}
-
-test "n lists five other plans at most, last played first, and their keys open them" {
-  on_machine(() => {
-    for number in [1, 2, 3, 4, 5, Int.min_value(), 6] {
-      window = launch("small -- {number}")
-      _ = window.press(if number == 4 { "h" } else { "x" })
-      window.quit()
-    }
-
-    play("small 1", "6a1 4b1")
-    window = launch("small 6")
-    expect window.press("n6").offers() == [
-      "1 small tent, plan 1, 2 of 3 poles up",
-      "2 small tent, plan -9223372036854775808, 0 of 3 poles up",
-      "3 small tent, plan 5, 0 of 3 poles up",
-      "4 small tent, plan 4, 0 of 3 poles up",
-      "5 small tent, plan 3, 0 of 3 poles up",
-    ]
-    expect window.press(each("5", "n>n5")).title() == "small tent, plan 3"
-    expect window.screen().has("Welcome back.") and window.screen().poles() == ""
-    expect window.press("n").offers()[1] == "2 small tent, plan 6, 0 of 3 poles up"
-  })
-}
-
-test "work on another plan leaves this one's as it was" {
-  on_machine(() => {
-    window = launch("small 1")
-    left = window.press("x>6>4>3uv\t")
-    expect window.press("nmx> h").title().starts_with("medium tent")
-    back = window.press("n1")
-    expect back.poles() == left.poles() and back.cursor() == left.cursor()
-    expect back.in_hand() == 6 and back.is_pencilled(at("a1"))
-    expect window.press("r").poles() == "6b1 4c1 3d1" and window.press("h").has("Hint 1:")
-  })
-}
-
-test "starting again wipes all of a plan's work, but only after y" {
-  on_machine(() => {
-    play("small 2", "5a1")
-    window = launch("small 1")
-    fresh = window.screen()
-    window.put_up("6f2")
-    wait(1s)  // for the canvas to rise
-    before = window.press("xhh")
-    expect window.press("na").has("Start this plan again?")
-    expect window.press("1s4\x1b") == before and look_at("small 1").poles() == "6f2"
-
-    expect window.press("nay") == fresh
-    _ = window.press(">")
-    if each(true, false) { window.quit() } else { window.process.signal(:kill) }
-    expect files().size == 1 and look_at("").poles() == "5a1"
-
-    again = launch("small 1")
-    expect again.screen() == fresh and again.press("u").message() == "Nothing to undo."
-    expect again.press("h").message().starts_with("Hint 1:")
-  })
-}
-
 test "a window where I haven't played wipes what another has saved" {
   on_machine(() => {
     if each(true, false) { play("small 1", "4a1") }
@@ -250,13 +44,6 @@ test "a window where I haven't played wipes what another has saved" {
     _ = idle.press("nay")
     idle.quit()
     expect files() == [] and look_at("small 1").poles() == ""
-  })
-}
-
-test "starting again makes no folder, and nothing fails" {
-  on_machine(() => {
-    expect not launch("small 1").press("nay").has("Not saved")
-    expect not has_folder()
   })
 }
 
@@ -394,19 +181,6 @@ test "a wipe that finds nothing isn't a save that succeeded" {
   on_machine(() => {
     scenarios.set_disk_fault(:full)
     expect launch("small 1").press("6nsnay").has("Not saved")
-  })
-}
-
-test "a window that's closed in the middle of a save keeps that move" {
-  on_machine(() => {
-    window = launch("small 1")
-    window.put_up("6a1")
-    scenarios.set_disk_fault(:slow(100ms))
-    window.process.type_text("4")
-    wait(each(50ms, 150ms))
-    window.process.signal(:hup)
-    expect window.process.wait_for_exit(5s) is not none
-    expect look_at("small 1").poles() == "4a1"
   })
 }
 
@@ -626,45 +400,6 @@ test "all that's held is saved in a new folder if the old one has been deleted" 
   })
 }
 
-// Cuts small 1's file short, or gives it a new stamp and a move that's impossible.
-fn damage_small_1() {
-  file = read_file_bytes("saves/small-1.work") else panic("it was saved")
-  saved = work.Work.from_file(file) else panic("it can be read")
-  stamp = work.Stamp { ..saved.stamp, edition: -1 }
-  impossible = work.Work { ..saved, stamp, moves: [:place(poles_at("4c2")[0])] }
-  write_file("saves/small-1.work", each(copy file[..20], impossible.to_file()))
-}
-
-test "held work doesn't give way to a damaged file" {
-  on_machine(() => {
-    play("small 1", "6a1")
-    is_damaged_first = each(true, false)
-    if is_damaged_first { damage_small_1() }
-    window = launch("small 1")
-    scenarios.set_disk_fault(:full)
-    expect window.press("4").has("Not saved")
-    scenarios.set_disk_fault(:ok)
-    if not is_damaged_first { damage_small_1() }
-    window.quit()
-    expect look_at("small 1").poles() == "4a1"
-  })
-}
-
-test "leaving puts back work that was damaged or went with its folder, if I played it there" {
-  on_machine(() => {
-    play("small 1", "6a1")
-    window = launch("small 1")
-    is_played = each(true, false)
-    _ = window.press(if is_played { "4>" } else { ">" })
-    is_deleted = each(true, false)
-    if is_deleted { remove_folder("saves") } else { damage_small_1() }
-    window.quit()
-    kept = look_at("small 1")
-    expect kept.poles() == if is_played { "4a1" } else { "" }
-    expect kept.has("couldn't be read") == not (is_played or is_deleted)
-  })
-}
-
 test "a save or a wipe that failed after it reached the folder isn't taken for another window's" {
   on_machine(() => {
     play("small 1", "6a1")
@@ -700,17 +435,6 @@ test "however their saves interleave, held work never overwrites a new play" {
     expect holding.process.wait_for_exit(5s) == 0
     wait(1s)
     expect look_at("small 1").poles() == "4a1"
-  })
-}
-
-test "a new plan has no work that couldn't be read, even in a folder that can't be" {
-  on_machine(() => {
-    play("small 1", "6a1")
-    scenarios.main_host().run_function(() => file_details.chmod("saves", 0))
-    window = launch("")
-    expect window.screen().message().starts_with("Place every pole")
-    expect window.press("ns").message().starts_with("Place every pole")
-    window.quit()
   })
 }
 

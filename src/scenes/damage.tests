@@ -1,0 +1,72 @@
+// Saved work that can't be loaded, and when it's replaced.
+import server/scenarios { read_file_bytes, write_file }
+import /src/sketches { poles_at }
+import /src/work
+import ./machine { launch, look_at, on_machine, play, remove_folder }
+
+with scenarios
+
+test "a plan whose work is damaged starts afresh, and other plans keep theirs" {
+  on_machine(() => {
+    play("small 2", "5a1")
+    play("small 1", "6a1")
+    file = read_file_bytes("saves/small-1.work") else panic("it was saved")
+    saved = work.Work.from_file(file) else panic("it can be read")
+    write_file(
+      "saves/small-1.work",
+      each(
+        copy file[..file.size / 2],
+        [],
+        file.reversed(),
+        read_file_bytes("saves/small-2.work") else panic("it was saved"),
+        work.Work { ..saved, moves: saved.moves + [:place(poles_at("4c2")[0])] }.to_file(),
+      ),
+    )
+
+    expect look_at("").title() == "small tent, plan 2"
+    expect launch("small 3").press("n").offers() == ["1 small tent, plan 2, 1 of 3 poles up"]
+    afresh = look_at("small 1")
+    expect afresh.poles() == "" and afresh.message().contains("work couldn't be read")
+    play("small 1", "6f2")
+    expect look_at("small 1").poles() == "6f2" and look_at("small 2").poles() == "5a1"
+  })
+}
+
+// Cuts small 1's file short, or gives it a new stamp and a move that's impossible.
+fn damage_small_1() {
+  file = read_file_bytes("saves/small-1.work") else panic("it was saved")
+  saved = work.Work.from_file(file) else panic("it can be read")
+  stamp = work.Stamp { ..saved.stamp, edition: -1 }
+  impossible = work.Work { ..saved, stamp, moves: [:place(poles_at("4c2")[0])] }
+  write_file("saves/small-1.work", each(copy file[..20], impossible.to_file()))
+}
+
+test "held work doesn't give way to a damaged file" {
+  on_machine(() => {
+    play("small 1", "6a1")
+    is_damaged_first = each(true, false)
+    if is_damaged_first { damage_small_1() }
+    window = launch("small 1")
+    scenarios.set_disk_fault(:full)
+    expect window.press("4").has("Not saved")
+    scenarios.set_disk_fault(:ok)
+    if not is_damaged_first { damage_small_1() }
+    window.quit()
+    expect look_at("small 1").poles() == "4a1"
+  })
+}
+
+test "leaving puts back work that was damaged or went with its folder, if I played it there" {
+  on_machine(() => {
+    play("small 1", "6a1")
+    window = launch("small 1")
+    is_played = each(true, false)
+    _ = window.press(if is_played { "4>" } else { ">" })
+    is_deleted = each(true, false)
+    if is_deleted { remove_folder("saves") } else { damage_small_1() }
+    window.quit()
+    kept = look_at("small 1")
+    expect kept.poles() == if is_played { "4a1" } else { "" }
+    expect kept.has("couldn't be read") == not (is_played or is_deleted)
+  })
+}
