@@ -1,27 +1,42 @@
 // Saved work that can't be loaded, and when it's replaced.
 import server/scenarios { read_file_bytes, write_file }
+import /src/game { Move }
 import /src/sketches { poles_at }
 import /src/work
 import ./machine { launch, look_at, on_machine, play, remove_folder }
 
 with scenarios
 
+fn play_two_plans() {
+  play("small 2", "5a1")
+  play("small 1", "6a1")
+}
+
+// The test is run once for each kind of damage. Impossible work gets a stamp that no window has
+// seen, since a window may always replace what it has seen.
+fn damage_small_1() {
+  file = read_file_bytes("saves/small-1.work") else panic("it was saved")
+  saved = work.Work.from_file(file) else panic("it can be read")
+  stamp = work.Stamp { ..saved.stamp, edition: -1 }
+  into_ring = Move.place(poles_at("4c2")[0])
+  write_file(
+    "saves/small-1.work",
+    each(
+      copy file[..file.size / 2],
+      copy file[..20],
+      [],
+      file.reversed(),
+      read_file_bytes("saves/small-2.work") else panic("it was saved"),
+      work.Work { ..saved, stamp, moves: [into_ring] }.to_file(),
+      work.Work { ..saved, stamp, moves: saved.moves + [into_ring] }.to_file(),
+    ),
+  )
+}
+
 test "a plan whose work is damaged starts afresh, and other plans keep theirs" {
   on_machine(() => {
-    play("small 2", "5a1")
-    play("small 1", "6a1")
-    file = read_file_bytes("saves/small-1.work") else panic("it was saved")
-    saved = work.Work.from_file(file) else panic("it can be read")
-    write_file(
-      "saves/small-1.work",
-      each(
-        copy file[..file.size / 2],
-        [],
-        file.reversed(),
-        read_file_bytes("saves/small-2.work") else panic("it was saved"),
-        work.Work { ..saved, moves: saved.moves + [:place(poles_at("4c2")[0])] }.to_file(),
-      ),
-    )
+    play_two_plans()
+    damage_small_1()
 
     expect look_at("").title() == "small tent, plan 2"
     expect launch("small 3").press("n").offers() == ["1 small tent, plan 2, 1 of 3 poles up"]
@@ -32,18 +47,9 @@ test "a plan whose work is damaged starts afresh, and other plans keep theirs" {
   })
 }
 
-// Cuts small 1's file short, or gives it a new stamp and a move that's impossible.
-fn damage_small_1() {
-  file = read_file_bytes("saves/small-1.work") else panic("it was saved")
-  saved = work.Work.from_file(file) else panic("it can be read")
-  stamp = work.Stamp { ..saved.stamp, edition: -1 }
-  impossible = work.Work { ..saved, stamp, moves: [:place(poles_at("4c2")[0])] }
-  write_file("saves/small-1.work", each(copy file[..20], impossible.to_file()))
-}
-
 test "held work doesn't give way to a damaged file" {
   on_machine(() => {
-    play("small 1", "6a1")
+    play_two_plans()
     is_damaged_first = each(true, false)
     if is_damaged_first { damage_small_1() }
     window = launch("small 1")
@@ -58,7 +64,7 @@ test "held work doesn't give way to a damaged file" {
 
 test "leaving puts back work that was damaged or went with its folder, if I played it there" {
   on_machine(() => {
-    play("small 1", "6a1")
+    play_two_plans()
     window = launch("small 1")
     is_played = each(true, false)
     _ = window.press(if is_played { "4>" } else { ">" })

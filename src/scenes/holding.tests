@@ -93,7 +93,7 @@ test "a save or a wipe that failed after it reached the folder isn't taken for a
   })
 }
 
-test "Not saved shows until a save succeeds" {
+test "Not saved shows while a play is held, though the disk works again, and goes once it's saved" {
   on_machine(() => {
     window = launch("small 1")
     expect not window.press("6").has("Not saved")
@@ -130,7 +130,7 @@ test "Not saved shows on every plan while one is unsaved, and q says which" {
   })
 }
 
-test "a wipe that finds nothing isn't a save that succeeded" {
+test "Not saved stays for one plan's held play when another plan is wiped" {
   on_machine(() => {
     scenarios.set_disk_fault(:full)
     expect launch("small 1").press("6nsnay").has("Not saved")

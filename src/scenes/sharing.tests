@@ -158,40 +158,25 @@ test "work that failed to save doesn't give way to another window's cursor" {
   })
 }
 
-test "however their saves interleave, an idle window never overwrites a played one" {
+test "however their saves interleave, neither an idle window nor held work overwrites a new play" {
   set_time_limit(120s)
   on_machine(() => {
     play("small 1", "6a1")
-    (idle, busy, other) = (launch("small 1"), launch("small 1"), launch("small 2"))
-    _ = idle.press("v")
-    scenarios.set_disk_fault(:slow(10ms))
-    delay = each(-25, -15, -5, 0, 5, 15, 25)
-    (sooner, later) = if delay < 0 { (busy, idle) } else { (idle, busy) }
-    other.process.type_text("5")
-    sooner.process.type_text(if delay < 0 { "4" } else { "q" })
-    wait(1ms * delay.abs())
-    later.process.type_text(if delay < 0 { "q" } else { "4" })
-    expect idle.process.wait_for_exit(5s) == 0
-    wait(1s)
-    expect look_at("small 1").poles() == "4a1" and look_at("small 2").poles() == "5a1"
-  })
-}
+    (leaving, busy, other) = (launch("small 1"), launch("small 1"), launch("small 2"))
+    (is_holding, has_other_play) = each((false, true), (true, false), (true, true))
+    if is_holding { scenarios.set_disk_fault(:full) }
+    _ = leaving.press(if is_holding { "3" } else { "v" })
 
-test "however their saves interleave, held work never overwrites a new play" {
-  set_time_limit(120s)
-  on_machine(() => {
-    play("small 1", "6a1")
-    (holding, busy) = (launch("small 1"), launch("small 1"))
-    scenarios.set_disk_fault(:full)
-    _ = holding.press("3")
     scenarios.set_disk_fault(:slow(10ms))
     delay = each(-25, -15, -5, 0, 5, 15, 25)
-    (sooner, later) = if delay < 0 { (busy, holding) } else { (holding, busy) }
+    (sooner, later) = if delay < 0 { (busy, leaving) } else { (leaving, busy) }
+    if has_other_play { other.process.type_text("5") }
     sooner.process.type_text(if delay < 0 { "4" } else { "q" })
     wait(1ms * delay.abs())
     later.process.type_text(if delay < 0 { "q" } else { "4" })
-    expect holding.process.wait_for_exit(5s) == 0
+    expect leaving.process.wait_for_exit(5s) == 0
     wait(1s)
     expect look_at("small 1").poles() == "4a1"
+    expect look_at("small 2").poles() == if has_other_play { "5a1" } else { "" }
   })
 }
