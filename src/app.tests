@@ -219,7 +219,7 @@ test "placing a pole where it stands is no move" {
 test "the winning move can be undone, and so can c, which leaves the pencil marks" {
   var player = Player.new(App.deal(:small, 1))
   _ = player.press("x")
-  for pole in poles_at("6f2 4d1 3b6") { _ = player.press_on(pole.square, "{pole.height}") }
+  player.put_up(poles_at("6f2 4d1 3b6"))
   expect player.press("r").message().starts_with("The tent is up!")
 
   undone = player.press("u")
@@ -233,17 +233,6 @@ test "the winning move can be undone, and so can c, which leaves the pencil mark
   restored = player.press("u")
   expect restored.poles() == "4d1 6f2 3b6" and restored.message().starts_with("The tent is up!")
   expect restored.cursor() == at("c6") and restored.in_hand() == 6
-}
-
-// The marks of each height in turn, from the one in hand, which is in hand again afterwards.
-fn Player.marks(edit self) -> List<Text> {
-  var marks = List<Text>()
-  for _ in Set.of(@press("").plan().stock) {
-    marks.push(@press("").marks())
-    _ = @press("\t")
-  }
-
-  marks
 }
 
 // What t on a1 marks in small 1, for the 6, the 4 and the 3.
@@ -316,7 +305,7 @@ test "t ends a refusal, but leaves a hint showing, as x does" {
 
 test "neither of t's refusals shows while the tent is up, or once it's down again" {
   var player = Player.new(App.deal(:small, 1))
-  for pole in poles_at("6f2 4d1 3b6") { _ = player.press_on(pole.square, "{pole.height}") }
+  player.put_up(poles_at("6f2 4d1 3b6"))
   expect player.press_on(at(each("a1", "b1")), "tt").message().starts_with("The tent is up!")
   expect player.press(each("c", "uu", "6\x7f")).message().starts_with("Place every pole")
 }

@@ -62,10 +62,10 @@ test "neither the cursor, a pole nor a pencil mark hides any of the plan" {
 }
 
 type OnSmallGround = Int where 0 <= it <= 5
-type Work = pole | next_pole | pencil_mark
-data Touch { column: OnSmallGround, row: OnSmallGround, work: Work }
+type Action = pole | next_pole | pencil_mark
+data Touch { column: OnSmallGround, row: OnSmallGround, action: Action }
 
-table keys_for(work: Work) -> Str {
+table keys_for(action: Action) -> Str {
   :pole        => " "
   :next_pole   => "\t "
   :pencil_mark => "x"
@@ -80,7 +80,7 @@ test "the hints show the same crosses, whatever the player has put on the plan" 
   app = App.deal(:small, number)
   var bare = Player.new(copy app), busy = Player.new(copy app)
   for touch in touches.first_items(12) {
-    _ = busy.press_on(Square { column: touch.column, row: touch.row }, keys_for(touch.work))
+    _ = busy.press_on(Square { column: touch.column, row: touch.row }, keys_for(touch.action))
   }
 
   // A finished tent takes no hints.

@@ -4,7 +4,7 @@ import colors { ColorSupport }
 import extra/term_ui as ui
 import extra/tui { Frame, Run }
 import ./app { App }
-import ./canvas { Height, Square }
+import ./canvas { Height, Pole, Square }
 import ./plan { Kind, Measurement, Plan }
 import ./view
 
@@ -18,6 +18,26 @@ pub fn with_arrows(keys: Str) -> Text {
 }
 
 pub fn press(edit session: ui.Session, keys: Str) { session.send_keys(with_arrows(keys)) }
+
+// This and the next are for both a Player and a Window. `type_keys` returns what the screen then
+// shows.
+pub fn put_up(poles: [Pole], type_keys: fn(Str) -> Screen) {
+  var screen = type_keys("")
+  for pole in poles {
+    screen = type_keys("{screen.keys_to(pole.square)}{pole.height}")
+  }
+}
+
+// The marks of each height in turn, from the one in hand, which is in hand again afterwards.
+pub fn marks_of_each_height(type_keys: fn(Str) -> Screen) -> List<Text> {
+  var screen = type_keys(""), marks = List<Text>()
+  for _ in Set.of(screen.plan().stock) {
+    marks.push(screen.marks())
+    screen = type_keys("\t")
+  }
+
+  marks
+}
 
 // A game in the smallest window that it allows.
 pub type Player { app: App, session: ui.Session }
@@ -34,6 +54,10 @@ pub fn Player.press(edit self, keys: Str) -> Screen {
 pub fn Player.press_on(edit self, square: Square, keys: Str = "") -> Screen {
   @press(@press("").keys_to(square) + keys)
 }
+
+pub fn Player.put_up(edit self, poles: [Pole]) { put_up(poles, keys => @press(keys)) }
+
+pub fn Player.marks(edit self) -> List<Text> { marks_of_each_height(keys => @press(keys)) }
 
 // Waits until the side view has caught up with the poles.
 pub fn Player.wait(edit self) -> Screen {

@@ -17,7 +17,7 @@ test "each column shows its tallest pole, or else its highest roof" {
   app = App.deal(each(Tent.all), each(1..=3))
   poles = app.game.puzzle.answer
   var player = Player.new(copy app)
-  for pole in poles { _ = player.press_on(pole.square, "{pole.height}") }
+  player.put_up(poles)
 
   screen = player.wait()
   for column in 0..app.plan().columns {

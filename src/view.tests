@@ -158,7 +158,7 @@ test "nor is it as a tent of any size goes up, under a sky that turns to dawn" {
   app = App.deal(each(Tent.all), each(1..=3))
   var player = Player.new(copy app)
   for pole in app.game.puzzle.answer {
-    _ = player.press_on(pole.square, "{pole.height}")
+    player.put_up([pole])
     _ = player.wait()
     expect player.invisible_text(:ansi16) == [] and player.invisible_text(:ansi256) == []
   }

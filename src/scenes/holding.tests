@@ -2,7 +2,9 @@
 import server/scenarios { read_file_bytes, write_file }
 import /src/main
 import /src/sketches { at }
-import ./machine { deny, files, launch, look_at, make_folder, on_machine, play, remove_folder }
+import ./machine {
+  deny, files, launch, look_at, make_folder, on_machine, play, press_and_quit, remove_folder,
+}
 
 with scenarios
 
@@ -140,7 +142,7 @@ test "Not saved stays for one plan's held play when another plan is wiped" {
 test "however the game ends, it names each plan whose play or wipe wasn't saved, and no other" {
   set_time_limit(120s)
   on_machine(() => {
-    for number in 1..=3 { play("small {number}", "xa1") }
+    for number in 1..=3 { press_and_quit("small {number}", "x") }
     window = launch("small 1")
     scenarios.set_disk_fault(:full)
     expect not window.press(">n1>").has("Not saved") and window.screen().title().ends_with("plan 3")

@@ -30,13 +30,15 @@ test "t works in the ring and under a pole, and a killed game comes back with it
     killed.put_up("7g7")
     expect killed.press_on("f6", "t").poles() == "7g7"
     marks = killed.marks()
-    expect marks[4] == "g5 g6 e7 f7 g7" and marks[5] == "f3 g4 g5 c6 g6 d7 e7 f7 g7"
-    expect marks[7].words().count() == 23 and marks[7].contains("g7")
+    expect killed.screen().rack().starts_with("Poles [△7] ▲5 ▲5  ▲4 ")
+    [sevens, fives, fours] = marks else panic("the plan has three heights")
+    expect fours == "g5 g6 e7 f7 g7" and fives == "f3 g4 g5 c6 g6 d7 e7 f7 g7"
+    expect sevens.words().count() == 23 and sevens.contains("g7")
     killed.process.signal(:kill)
 
     window = launch("medium 1")
     expect window.screen().poles() == "7g7" and window.marks() == marks
-    expect window.press("<u").cursor() == at("f6") and window.marks().all((_, left) => left == "")
+    expect window.press("<u").cursor() == at("f6") and window.marks().all(left => left == "")
   })
 }
 

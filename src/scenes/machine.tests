@@ -4,8 +4,8 @@ import io
 import extra/tui
 import server/scenarios { HostProcess, start_command, wait }
 import /src/main
-import /src/screens { Screen, with_arrows }
-import /src/sketches { at }
+import /src/screens { Screen, marks_of_each_height, put_up, with_arrows }
+import /src/sketches { at, poles_at }
 
 // Work is kept in the folder saves/, which isn't there at first.
 pub fn on_machine(scene: fn()) {
@@ -37,14 +37,9 @@ pub fn Window.press_on(self, square: Str, keys: Str = "") -> Screen {
   @press(@screen().keys_to(at(square)) + keys)
 }
 
-pub fn Window.put_up(self, sketch: Str) {
-  for word in sketch.words() { _ = @press_on(word[1..], word[..1]) }
-}
+pub fn Window.put_up(self, sketch: Str) { put_up(poles_at(sketch), keys => @press(keys)) }
 
-// The marks for each height. No tent has more than six.
-pub fn Window.marks(self) -> Map<Int, Text> {
-  Map.of(List.filled_by(6, _ => @press("\t")), screen => (Int(screen.in_hand()), screen.marks()))
-}
+pub fn Window.marks(self) -> List<Text> { marks_of_each_height(keys => @press(keys)) }
 
 // Ends the window by q, Ctrl-C or a signal. Returns its exit code and its standard error, which
 // has to be all that shows once the terminal has been put back.
@@ -67,6 +62,12 @@ pub fn Window.quit(self) { expect @end() == (0, "") }
 pub fn play(arguments: Str, sketch: Str) {
   window = launch(arguments)
   window.put_up(sketch)
+  window.quit()
+}
+
+pub fn press_and_quit(arguments: Str, keys: Str) {
+  window = launch(arguments)
+  _ = window.press(keys)
   window.quit()
 }
 

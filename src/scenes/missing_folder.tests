@@ -18,7 +18,7 @@ test "work that was out of reach isn't replaced by a move that failed to save" {
     window.quit()
 
     kept = launch("small 1")
-    expect kept.screen().poles() == "4d1 6f2" and kept.marks()[6] == ""
+    expect kept.screen().poles() == "4d1 6f2" and kept.marks() == ["", "", ""]
   })
 }
 

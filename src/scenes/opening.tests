@@ -2,7 +2,7 @@
 import file_details
 import server/scenarios { wait }
 import /src/sketches { at }
-import ./machine { files, has_folder, launch, look_at, on_machine, play }
+import ./machine { files, has_folder, launch, look_at, on_machine, play, press_and_quit }
 
 with scenarios
 
@@ -42,9 +42,7 @@ test "with no number, the unfinished plan that was played last opens" {
 test "n lists five other plans at most, last played first, and their keys open them" {
   on_machine(() => {
     for number in [1, 2, 3, 4, 5, Int.min_value(), 6] {
-      window = launch("small -- {number}")
-      _ = window.press(if number == 4 { "h" } else { "x" })
-      window.quit()
+      press_and_quit("small -- {number}", if number == 4 { "h" } else { "x" })
     }
 
     play("small 1", "6a1 4b1")
