@@ -8,16 +8,10 @@ import ./canvas { Height, Pole, Square }
 import ./plan { Kind, Measurement, Plan }
 import ./view
 
-pub fn render(edit session: ui.Session, edit app: App) -> Frame {
-  session.render((edit provider) => with ui.View = edit provider { view.show(edit app) })
-}
-
 // In `keys`, the arrows are written as < > ^ and v.
 pub fn with_arrows(keys: Str) -> Text {
   keys.replace("<", "\x1b[D").replace(">", "\x1b[C").replace("^", "\x1b[A").replace("v", "\x1b[B")
 }
-
-pub fn press(edit session: ui.Session, keys: Str) { session.send_keys(with_arrows(keys)) }
 
 // This and the next are for both a Player and a Window. `type_keys` returns what the screen then
 // shows.
@@ -39,16 +33,29 @@ pub fn marks_of_each_height(type_keys: fn(Str) -> Screen) -> List<Text> {
   marks
 }
 
-// A game in the smallest window that it allows.
-pub type Player { app: App, session: ui.Session }
+pub type Player { pub readonly app: App, session: ui.Session }
 
-pub fn Player.new(take app: App) -> Player { Player { app, session: ui.Session.new((80, 24)) } }
+// The usual window is the smallest that the game allows.
+pub fn Player.new(take app: App, size: (Int, Int) = (80, 24)) -> Player {
+  Player { app, session: ui.Session.new(size) }
+}
+
+pub fn Player.resize(edit self, size: (Int, Int)) { @session.resize(size) }
+
+pub fn Player.advance(edit self, time: Duration) { @session.advance(time) }
+
+pub fn Player.has_timer(self) -> Bool { @session.next_timeout() is not none }
+
+pub fn Player.has_quit(self) -> Bool { @session.has_quit() }
+
+// Types the keys, and returns what's then drawn, with its styles.
+pub fn Player.frame_after(edit self, keys: Str) -> Frame {
+  @session.send_keys(with_arrows(keys))
+  @session.render((edit provider) => with ui.View = edit provider { view.show(edit @app) })
+}
 
 // Types the keys, and returns what the screen then shows.
-pub fn Player.press(edit self, keys: Str) -> Screen {
-  press(edit @session, keys)
-  Screen.of(render(edit @session, edit @app))
-}
+pub fn Player.press(edit self, keys: Str) -> Screen { Screen.of(@frame_after(keys)) }
 
 // Moves the cursor to the square, and then types the keys.
 pub fn Player.press_on(edit self, square: Square, keys: Str = "") -> Screen {
@@ -74,7 +81,7 @@ pub fn Player.wait(edit self) -> Screen {
 // is meant to be solid, so it doesn't count.
 pub fn Player.invisible_text(edit self, palette: ColorSupport) -> List<Text> {
   var display = tui.Display.new(tui.Modes { palette }), terminal = tui.Pane.new(80, 24, 0)
-  _ = terminal.push(display.draw(render(edit @session, edit @app)))
+  _ = terminal.push(display.draw(@frame_after("")))
   runs = terminal.frame(0).runs().flat_map(line => copy line)
   runs.filter(run => is_invisible(run)).map(run => "{run.text.trim()}")
 }

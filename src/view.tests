@@ -1,14 +1,14 @@
-// A Session runs the view with no terminal.
-import ./screens { Player, press, render }
+// A Player runs the view with no terminal.
+import ./canvas { Pole }
+import ./screens { Player }
 import ./sketches { at, poles_at, sample_puzzle }
 
 // Types the keys into a game of the sample puzzle, and returns the state and the screen.
 fn play(keys: Str) -> (App, Text) {
-  var app = App.new(sample_puzzle()), session = ui.Session.new((80, 24))
-  _ = render(edit session, edit app)
-  press(edit session, keys)
-  screen = render(edit session, edit app).text()
-  (app, screen)
+  var player = Player.new(App.new(sample_puzzle()))
+  _ = player.press("")
+  screen = player.frame_after(keys).text()
+  (player.app, screen)
 }
 
 fn app_after(keys: Str) -> App { play(keys).0 }
@@ -91,41 +91,38 @@ test "the tent is up only when the plan is met" {
 }
 
 test "a window of any size can be drawn, and a small one says so" (columns: u8, rows: u8) {
-  var app = App.new(sample_puzzle()), session = ui.Session.new((Int(columns), Int(rows)))
-  screen = render(edit session, edit app).text()
+  var player = Player.new(App.new(sample_puzzle()), (Int(columns), Int(rows)))
+  screen = player.frame_after("").text()
   expect screen.contains("POLES") == (columns >= 80 and rows >= 24)
 }
 
 test "in a small window the game waits, and it's as it was when the window grows" {
-  var app = App.new(sample_puzzle()), session = ui.Session.new((80, 24))
-  press(edit session, "2>h")
-  before = render(edit session, edit app).text()
+  var player = Player.new(App.new(sample_puzzle()))
+  before = player.frame_after("2>h").text()
 
-  session.resize(each((79, 24), (80, 23)))
-  press(edit session, each("4", " ", "<", "\t", "x", "t", "h", "ns", "?"))
-  expect render(edit session, edit app).text().starts_with("The tent needs a window")
-  session.resize((80, 24))
-  expect render(edit session, edit app).text() == before
+  player.resize(each((79, 24), (80, 23)))
+  expect player.frame_after(each("4", " ", "<", "\t", "x", "t", "h", "ns", "?"))
+    .text()
+    .starts_with("The tent needs a window")
+  player.resize((80, 24))
+  expect player.frame_after("").text() == before
 }
 
 test "q quits from a dialog, and from a window that's too small" {
-  var app = App.new(sample_puzzle()), session = ui.Session.new((80, 24))
-  press(edit session, each("", "n", "na", "?"))
-  _ = render(edit session, edit app)
-  session.resize(each((80, 24), (40, 10)))
-  _ = render(edit session, edit app)
-  expect not session.has_quit()
+  var player = Player.new(App.new(sample_puzzle()))
+  _ = player.press(each("", "n", "na", "?"))
+  player.resize(each((80, 24), (40, 10)))
+  _ = player.press("")
+  expect not player.has_quit()
 
-  press(edit session, "q")
-  _ = render(edit session, edit app)
-  expect session.has_quit()
+  _ = player.press("q")
+  expect player.has_quit()
 }
 
 // What's written on the ground plan in the styles that pass the test.
 fn styled_after(keys: Str, is_wanted: fn(Style) -> Bool) -> List<Text> {
-  var app = App.new(sample_puzzle()), session = ui.Session.new((80, 24))
-  press(edit session, keys)
-  runs = render(edit session, edit app).runs()[1..10].flat_map(line => copy line)
+  var player = Player.new(App.new(sample_puzzle()))
+  runs = player.frame_after(keys).runs()[1..10].flat_map(line => copy line)
   runs.filter(run => is_wanted(run.style)).map(run => "{run.text.trim()}")
 }
 
@@ -235,31 +232,26 @@ test "the hints run out" {
 
 test "every hint fits on the screen, and following them wins" {
   set_time_limit(120s)
-  var app = App.deal(each(Tent.all), each(1, 2)), session = ui.Session.new((80, 24))
-  for _ in 0..app.game.puzzle.hints.size {
-    press(edit session, "h")
-    screen = render(edit session, edit app).text()
-    expect screen.words().list().join(" ").contains(words.message(app))
+  var player = Player.new(App.deal(each(Tent.all), each(1, 2)))
+  for _ in 0..player.app.game.puzzle.hints.size {
+    screen = player.frame_after("h").text()
+    expect screen.words().list().join(" ").contains(words.message(player.app))
   }
 
-  for height in heights_in(app.plan()) {
-    for square in app.game.squares_left(height) {
-      press(
-        edit session,
-        "<<<<<<<<^^^^^^{">".repeat(square.column)}{"v".repeat(square.row)}{height}",
-      )
-    }
-  }
+  poles = heights_in(player.app.plan()).flat_map(height => {
+    player.app.game.squares_left(height).map(square => Pole { square, height })
+  })
 
-  expect render(edit session, edit app).text().contains("The tent is up!")
+  player.put_up(poles)
+  expect player.press("").has("The tent is up!")
 }
 
-// Lets the canvas move for this long, and returns the side view.
-fn side_after(edit session: ui.Session, edit app: App, time: Duration) -> Text {
-  var frame = render(edit session, edit app)
+// Types the keys, lets the canvas move for this long, and returns the side view.
+fn side_after(edit player: Player, keys: Str, time: Duration) -> Text {
+  var frame = player.frame_after(keys)
   for _ in 0..time.ms() / winch_period.ms() {
-    session.advance(winch_period)
-    frame = render(edit session, edit app)
+    player.advance(winch_period)
+    frame = player.frame_after("")
   }
 
   frame.text()
@@ -272,27 +264,23 @@ fn side_after(edit session: ui.Session, edit app: App, time: Duration) -> Text {
 }
 
 test "the side view rises when a pole goes up, and sinks when it comes down" {
-  var app = App.new(sample_puzzle()), session = ui.Session.new((80, 24))
-  flat = side_after(edit session, edit app, 0s)
+  var player = Player.new(App.new(sample_puzzle()))
+  flat = side_after(edit player, "", 0s)
   expect flat.count("█") == 0
 
-  press(edit session, "4")
-  rising = side_after(edit session, edit app, 100ms)
-  risen = side_after(edit session, edit app, 1s)
+  rising = side_after(edit player, "4", 100ms)
+  risen = side_after(edit player, "", 1s)
   expect 0 < rising.count("█") < risen.count("█") and risen.contains("▶")
-  expect session.next_timeout() is none
+  expect not player.has_timer()
 
-  press(edit session, " ")
-  expect side_after(edit session, edit app, 1s) == flat
+  expect side_after(edit player, " ", 1s) == flat
 }
 
 test "the trapeze is hung once it has room, and the artist comes out when the tent is up" {
-  var app = App.new(sample_puzzle()), session = ui.Session.new((80, 24))
-  expect side_after(edit session, edit app, 0s).contains("╌╌╌╌")
-  press(edit session, ">>>4")
-  expect side_after(edit session, edit app, 1s).contains("╰─╯")
-  press(edit session, "vv<<2>>>>2")
-  expect side_after(edit session, edit app, 1s).contains("│o│")
+  var player = Player.new(App.new(sample_puzzle()))
+  expect side_after(edit player, "", 0s).contains("╌╌╌╌")
+  expect side_after(edit player, ">>>4", 1s).contains("╰─╯")
+  expect side_after(edit player, "vv<<2>>>>2", 1s).contains("│o│")
 }
 
 test "x marks a square for the pole in hand, and rubs the mark out again" {
