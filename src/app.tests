@@ -216,6 +216,14 @@ test "placing a pole where it stands is no move" {
   expect player.press("4uuu").poles() == ""
 }
 
+test "x on a hint's cross is a move, though the screen doesn't change" {
+  var player = Player.new(App.deal(:small, 1))
+  _ = player.press("h>6u")
+  before = player.wait()
+  expect before.is_crossed(at("b1")) and player.press("x") == before
+  expect player.press("r").message() == "Nothing to redo."
+}
+
 test "the winning move can be undone, and so can c, which leaves the pencil marks" {
   var player = Player.new(App.deal(:small, 1))
   _ = player.press("x")

@@ -3,7 +3,7 @@ import server/scenarios { read_file_bytes, write_file }
 import /src/game { Move }
 import /src/sketches { poles_at }
 import /src/work
-import ./machine { launch, look_at, on_machine, play, remove_folder }
+import ./machine { launch, look_at, make_link, on_machine, play, remove_folder, rename }
 
 with scenarios
 
@@ -74,5 +74,20 @@ test "leaving puts back work that was damaged or went with its folder, if I play
     kept = look_at("small 1")
     expect kept.poles() == if is_played { "4a1" } else { "" }
     expect kept.has("couldn't be read") == not (is_played or is_deleted)
+  })
+}
+
+test "a save that's a symbolic link is neither read nor replaced" {
+  on_machine(() => {
+    play("small 1", "6f2 4d1")
+    rename("saves/small-1.work", "moved.work")
+    make_link("../moved.work", "saves/small-1.work")
+    moved = read_file_bytes("moved.work") else panic("it was saved")
+
+    window = launch("small 1")
+    expect window.screen().poles() == "" and window.screen().has("work couldn't be read")
+    expect window.press("6").has("Not saved")
+    expect window.end() == (1, "bigtop: small 1 wasn't saved\n")
+    expect read_file_bytes("moved.work") == moved
   })
 }

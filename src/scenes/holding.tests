@@ -1,9 +1,10 @@
 // Work that fails to save is held until it can be saved, and the game says so meanwhile.
-import server/scenarios { read_file_bytes, write_file }
+import server/scenarios { read_file_bytes, wait, write_file }
 import /src/main
 import /src/sketches { at }
 import ./machine {
   deny, files, launch, look_at, make_folder, on_machine, play, press_and_quit, remove_folder,
+  with_folder_locked,
 }
 
 with scenarios
@@ -45,6 +46,23 @@ test "work that couldn't be saved is there to come back to, and is saved once it
     if each(true, false) { window.quit() } else { expect not window.press("x").has("Not saved") }
     kept = look_at("small 1")
     expect kept.poles() == "6a1 4b1" and kept.cursor() == at("c1")
+  })
+}
+
+test "a play is held if another program keeps the folder locked for two seconds" {
+  on_machine(() => {
+    make_folder("saves")
+    window = launch("small 1")
+    with_folder_locked(() => {
+      _ = window.press("6")
+      wait(1.7s)
+      expect window.screen().poles() == ""
+      wait(400ms)
+      expect window.screen().poles() == "6a1" and window.screen().has("Not saved")
+    })
+
+    window.quit()
+    expect look_at("small 1").poles() == "6a1"
   })
 }
 
@@ -166,5 +184,17 @@ test "however the game ends, it names each plan whose play or wipe wasn't saved,
     (how, code) =
       each(("q", if unsaved == "" { 0 } else { 1 }), ("\x03", 130), ("hup", 129), ("term", 143))
     expect window.end(how) == (code, unsaved)
+  })
+}
+
+test "the unsaved plans are named by size, and then by number" {
+  set_time_limit(120s)
+  on_machine(() => {
+    plans = ["small 2", "small 10", "medium 1", "large 1"]
+    for plan in plans { press_and_quit(plan, "x") }
+    window = launch("large 1")
+    scenarios.set_disk_fault(:full)
+    _ = window.press("xn1xn2xn3x")
+    expect window.end() == (1, plans.map(plan => "bigtop: {plan} wasn't saved\n").join(""))
   })
 }

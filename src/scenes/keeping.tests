@@ -1,5 +1,6 @@
 // When and where one window saves its work, and that all of it comes back.
-import server/scenarios { wait }
+import codec
+import server/scenarios { wait, write_file }
 import /src/main
 import /src/sketches { at }
 import ./machine { files, has_folder, launch, look_at, on_machine, play }
@@ -118,5 +119,29 @@ test "without BIGTOP_SAVES, work goes under the home folder" {
     play("small 1", "6f2")
     expect files() == ["/home/ann/.local/state/bigtop/small-1.work"]
     expect look_at("small 1").poles() == "6f2"
+  })
+}
+
+// An earlier version wrote this for small 1, after t on a1, x on f6, the 6 on f2, the 4 on d1,
+// Space on d1, c and u.
+const earlier_save = "000000000000008971861c3c883407c60db3518654d85d8ca956d039d166c1c81482df277559"
+  + "0000c1da2382ff6ef0a60682df2775590505c12afa82ff6ef0a60682df2775590501c12afa82"
+  + "ff6ef0a60482df2775590300c12ba982ff6ef0a60482df2775590300c01966821905b0c81ff6"
+  + "eebda86c16d3111ef273e218846406040082766b73e401c04856000182df2775590300"
+
+test "work that an earlier version saved comes back, with every kind of move" {
+  on_machine(() => {
+    write_file("saves/small-1.work", codec.from_hex(earlier_save) else panic("it's hex"))
+    window = launch("small 1")
+    opened = window.screen()
+    expect opened.message().starts_with("Welcome back.") and opened.poles() == "6f2"
+    expect opened.cursor() == at("d1") and opened.in_hand() == 4
+    expect opened.marks() == "a1 b1 c1 a2 b2 a3"
+    expect window.press("r").poles() == "" and window.press("uu").poles() == "4d1 6f2"
+
+    bare = window.press("uu")
+    expect bare.poles() == "" and bare.in_hand() == 6 and bare.marks().words().count() == 13
+    _ = window.press("uu")
+    expect window.marks() == ["", "", ""] and window.press("u").message() == "Nothing to undo."
   })
 }

@@ -97,12 +97,21 @@ pub fn remove_folder(path: Path) {
 
 pub fn deny(paths: List<Text>) { scenarios.main_host().edit_disk(disk => disk.denied = paths) }
 
+pub fn with_folder_locked(scene: fn()) {
+  scenarios.main_host().run_function(() => {
+    _lock = io.lock("saves/")
+    scene()
+  })
+}
+
+pub fn make_link(target: Path, path: Path) {
+  scenarios.main_host().run_function(() => file_details.make_symlink(target, path))
+}
+
 // Makes the folder a link to one called drive.
 pub fn link_to_drive() {
-  scenarios.main_host().run_function(() => {
-    io.make_folders("drive")
-    file_details.make_symlink("drive", "saves")
-  })
+  make_folder("drive")
+  make_link("drive", "saves")
 }
 
 pub fn rename(from: Path, to: Path) {

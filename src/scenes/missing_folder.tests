@@ -57,6 +57,19 @@ test "a drive that's away and leaves an empty folder in its place isn't a wipe" 
   })
 }
 
+test "starting again while the folder has been moved away wipes nothing, and gives no warning" {
+  on_machine(() => {
+    window = launch("small 1")
+    window.put_up("6f2 4d1")
+    rename("saves", "away")
+    wiped = window.press("nay")
+    expect wiped.poles() == "" and not wiped.has("Not saved")
+    rename("away", "saves")
+    window.quit()
+    expect look_at("small 1").poles() == "4d1 6f2"
+  })
+}
+
 test "a wipe that failed stays held while its folder is missing" {
   on_machine(() => {
     play("small 1", "6a1")

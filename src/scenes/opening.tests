@@ -71,6 +71,22 @@ test "a new plan has no work that couldn't be read, even in a folder that can't 
   })
 }
 
+test "Welcome back stays while I look around, until a refusal or a pole placed where it stands" {
+  on_machine(() => {
+    play("small 1", "6a1")
+    window = launch("small 1")
+    expect window.press("v\t").message().starts_with("Welcome back.")
+    expect window.press("r").message() == "Nothing to redo."
+    expect window.press("^").message().starts_with("Place every pole")
+    window.quit()
+
+    again = launch("small 1")
+    expect again.screen().message().starts_with("Welcome back.")
+    placed = again.press("6")
+    expect placed.poles() == "6a1" and placed.message().starts_with("Place every pole")
+  })
+}
+
 test "starting again wipes all of a plan's work, but only after y" {
   on_machine(() => {
     play("small 2", "5a1")
@@ -97,5 +113,17 @@ test "starting again makes no folder, and nothing fails" {
   on_machine(() => {
     expect not launch("small 1").press("nay").has("Not saved")
     expect not has_folder()
+  })
+}
+
+test "n backs out of starting again, and ? out of the rules, with nothing changed" {
+  on_machine(() => {
+    window = launch("small 1")
+    _ = window.press("6")
+    wait(2s)  // for the canvas to rise
+    before = window.screen()
+    expect window.press("nan") == before and window.press("??") == before
+    window.quit()
+    expect look_at("small 1").poles() == "6a1"
   })
 }
