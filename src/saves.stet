@@ -1,12 +1,13 @@
-// The folder of saved work, which has a file for each plan that has been played.
+// One window's saves, with the changes that it holds until it can write them.
 import io
 import settings
 import ./generate { PlanId, generate }
+import ./save_folder { FolderId, SaveFolder }
 import ./work { Stamp, Work }
 
 // There's no folder if the environment names none, and then every save fails.
 pub type Saves {
-  folder: Path? = none,
+  folder: SaveFolder? = none,
   // The last change to each plan, if it couldn't be written. It stands in for that plan's file.
   held: List<Held> = [],
   // This is about the plan that's open.
@@ -26,11 +27,6 @@ data Seen {
   saved_in: FolderId? = none,
 }
 
-// An inode, without its device, whose number can change when a drive is plugged in again.
-type FolderId = Int
-
-type Found = nothing | damaged | work(Work)
-
 type Change = save(Work) | move_cursor(Work) | wipe(PlanId)
 
 fn Change.id(self) -> PlanId {
@@ -47,16 +43,12 @@ fn Change.work(self) -> Work? {
   }
 }
 
-// The screen is frozen while a save waits for another window's.
-const lock_wait = 2s
-
 pub fn Saves.nowhere() -> Saves { Saves {} }
 
 pub fn Saves.of_user() -> Saves {
-  Saves { folder: settings.path("BIGTOP_SAVES") else settings.path("HOME/.local/state/bigtop") }
+  path = settings.path("BIGTOP_SAVES") else settings.path("HOME/.local/state/bigtop")
+  Saves { folder: path.map(named => SaveFolder { path: named }) }
 }
-
-fn file_name(id: PlanId) -> Text { "{id.tent.name}-{id.number}.work" }
 
 // Makes this the open plan, and passes any work on it to `resume`, which returns false if that's
 // impossible for the plan. Returns false if the plan has work that couldn't be loaded.
@@ -68,7 +60,7 @@ pub fn Saves.open(edit self, id: PlanId, resume: fn(Work) -> Bool) -> Bool {
 
   @seen = Seen {}
   folder = @folder else return true
-  (saved_in, in_file) = (identify(folder), read(folder, file_name(id))) catch _ { return false }
+  (saved_in, in_file) = (folder.identify(), folder.read(id)) catch _ { return false }
   match in_file {
     :nothing => true
     :damaged => false
@@ -96,11 +88,9 @@ pub fn Saves.unsaved(self) -> List<PlanId> {
 // The work that can be read, on every plan, last played first.
 pub fn Saves.all(self) -> List<Work> {
   var all = @held.filter_map(each => each.change.work())
-  for name in @names() {
-    if @folder is some(folder)
-        and (read(folder, name) catch _ { continue }) is :work(found)
-        and @held_for(found.id) is none {
-      all.push(found)
+  if @folder is some(folder) {
+    for saved in take folder.read_all() {
+      if @held_for(saved.id) is none { all.push(saved) }
     }
   }
 
@@ -109,34 +99,7 @@ pub fn Saves.all(self) -> List<Work> {
 }
 
 pub fn Saves.has(self, id: PlanId) -> Bool {
-  @held_for(id) is not none or @names().has(file_name(id))
-}
-
-// A folder that can't be listed has no work to offer, and play goes on without it.
-fn Saves.names(self) -> List<Text> {
-  names = io.list_names(@folder else return []) catch _ { return [] }
-  names.filter(name => name.ends_with(".work"))
-}
-
-// Work that's found is as it was written, but may still be impossible for its plan. This fails if
-// there's no telling what the file holds.
-fn read(folder: Path, name: Str) -> Found {
-  contents = read_if_whole("{folder}/{name}") catch e {
-    if e.reason is :missing | :not_folder { return :nothing }
-    fail e
-  }
-
-  found = Work.from_file(contents else return :damaged) else return :damaged
-  if file_name(found.id) == name { :work(found) } else { :damaged }
-}
-
-fn identify(folder: Path) -> FolderId? { io.stat(folder)?.inode }
-
-// A damaged file may be of any size, so its header is looked at before it's read into memory.
-fn read_if_whole(path: Path) -> List<u8>? {
-  file = io.open(path)
-  header = try file.read_exact(0, work.header_size)
-  if work.is_whole(header, file.size()) { file.read_all() } else { none }
+  @held_for(id) is not none or (@folder is some(folder) and folder.has(id))
 }
 
 // Saves a play on the open plan, whatever its file holds.
@@ -180,14 +143,14 @@ fn Saves.write_or_hold(edit self, take change: Change) {
 // Returns false if there's no folder to write in.
 fn Saves.write_at_once(edit self, change: Change) -> Bool {
   folder = @folder else return false
-  if not io.exists(folder) {
+  if not folder.exists() {
     if change is :wipe(_) { return true }
     @make_folder(folder)
   }
 
   // Plays and wipes share the lock, so that they never wait for each other.
-  _lock = io.lock("{folder}/", lock_wait, shared: true)
-  here = identify(folder)
+  _lock = folder.lock(is_shared: true)
+  here = folder.identify()
   write(folder, change)
   @seen.saved_in = here
   true
@@ -204,22 +167,22 @@ fn Saves.retry(edit self) {
   @held.retain(held => not (settle(folder, held) catch _ { false }))
 }
 
-fn Saves.lock_to_retry(edit self, folder: Path) -> io.Lock {
-  if not io.exists(folder) {
+fn Saves.lock_to_retry(edit self, folder: SaveFolder) -> io.Lock {
+  if not folder.exists() {
     @held.retain(each => not (each.change is :wipe(_) and each.seen.saved_in is none))
     if @held.any(each => each.seen.is_changed_here and each.change is not :wipe(_)) {
       @make_folder(folder)
     }
   }
 
-  io.lock("{folder}/", lock_wait)
+  folder.lock()
 }
 
 // Returns false if the change has to stay held.
-fn settle(folder: Path, held: Held) -> Bool {
+fn settle(folder: SaveFolder, held: Held) -> Bool {
   seen = held.seen
-  is_same_folder = seen.saved_in is some(known) and identify(folder) == known
-  may_write = match read(folder, file_name(held.change.id())) {
+  is_same_folder = seen.saved_in is some(known) and folder.identify() == known
+  may_write = match folder.read(held.change.id()) {
     :work(saved) => seen.stamps.has(saved.stamp) or (seen.is_changed_here and is_impossible(saved))
     :damaged => seen.is_changed_here
     :nothing => match held.change {
@@ -241,18 +204,17 @@ fn is_impossible(saved: Work) -> Bool {
 
 // Work that went missing along with its folder wasn't wiped, and the new one may get the same
 // inode.
-fn Saves.make_folder(edit self, folder: Path) {
-  io.make_folders(folder)
+fn Saves.make_folder(edit self, folder: SaveFolder) {
+  folder.make()
   @seen.saved_in = none
   for edit held in @held {
     if held.change is not :wipe(_) { held.seen.saved_in = none }
   }
 }
 
-fn write(folder: Path, change: Change) {
-  file: Path = "{folder}/{file_name(change.id())}"
+fn write(folder: SaveFolder, change: Change) {
   match change {
-    :save(changed) | :move_cursor(changed) => io.save(file, changed.to_file())
-    :wipe(_) => if io.exists(file) { io.remove(file) }
+    :save(changed) | :move_cursor(changed) => folder.save(changed)
+    :wipe(id) => folder.remove(id)
   }
 }

@@ -4,7 +4,7 @@ import ./visits
 
 with Fs, Disk, FileInfo, FileControl = FakeDisk.new()
 
-fn in_folder() -> Saves { Saves { folder: "saves" } }
+fn in_folder() -> Saves { Saves { folder: SaveFolder { path: "saves" } } }
 
 test "a new plan is never one that has saved work, even damaged work" {
   run_as_written()
