@@ -1,46 +1,18 @@
-// One window's saves, with the changes that it holds until it can write them.
-import io
+// One window's saves. It looks at the folder, asks save_rules.stet what to do, and does that.
 import settings
-import ./generate { PlanId, generate }
+import ./generate { PlanId }
 import ./save_folder { FolderId, SaveFolder }
-import ./work { Stamp, Work }
+import ./save_rules { Change, Found, Held, Seen, first_verdict, forget_old_folder }
+import ./work { Work }
 
 // There's no folder if the environment names none, and then every save fails.
 pub type Saves {
   folder: SaveFolder? = none,
-  // The last change to each plan, if it couldn't be written. It stands in for that plan's file.
+  // The last change to each plan, until it's written or dropped. A play or a wipe comes here if its
+  // first try fails, and a plan that's left comes here untried. It stands in for that plan's file.
   held: List<Held> = [],
   // This is about the plan that's open.
-  seen: Seen = Seen {},
-}
-
-data Held { change: Change, seen: Seen }
-
-// What a window knows of one plan's file, since it opened that plan from the folder.
-data Seen {
-  // Of the work that it opened, and of each play, since a save that fails may still have got there.
-  stamps: List<Stamp> = [],
-  // Whether it has played or wiped the plan. One that only looked leaves a damaged file alone.
-  is_changed_here: Bool = false,
-  // The folder that held the saved work that its own goes on from, if there was any. A missing file
-  // is a wipe only in that folder, since a drive that's away may leave an empty one in its place.
-  saved_in: FolderId? = none,
-}
-
-type Change = save(Work) | move_cursor(Work) | wipe(PlanId)
-
-fn Change.id(self) -> PlanId {
-  match self {
-    :save(changed) | :move_cursor(changed) => changed.id
-    :wipe(id) => id
-  }
-}
-
-fn Change.work(self) -> Work? {
-  match self {
-    :save(changed) | :move_cursor(changed) => changed
-    :wipe(_) => none
-  }
+  seen: Seen = Seen.nothing(),
 }
 
 pub fn Saves.nowhere() -> Saves { Saves {} }
@@ -53,35 +25,32 @@ pub fn Saves.of_user() -> Saves {
 // Makes this the open plan, and passes any work on it to `resume`, which returns false if that's
 // impossible for the plan. Returns false if the plan has work that couldn't be loaded.
 pub fn Saves.open(edit self, id: PlanId, resume: fn(Work) -> Bool) -> Bool {
-  if @held.first_where(each => each.change.id() == id) is some(held) {
+  if @held_for(id) is some(held) {
+    held_work = held.change.work()
     @seen = held.seen
-    return resume(held.change.work() else return true)
+    return resume(held_work else return true)
   }
 
-  @seen = Seen {}
+  @seen = Seen.nothing()
   folder = @folder else return true
-  (saved_in, in_file) = (folder.identify(), folder.read(id)) catch _ { return false }
-  match in_file {
+  (folder_id, contents) = (folder.identify(), folder.read(id)) catch _ { return false }
+  match contents {
     :nothing => true
     :damaged => false
-    :work(found) => {
-      if not resume(found) { return false }
-      @seen = Seen { stamps: [found.stamp], saved_in }
+    :work(saved) => {
+      if not resume(saved) { return false }
+      @seen = Seen.of(saved, folder_id)
       true
     }
   }
 }
 
 // Turns to a plan that has no saved work.
-pub fn Saves.open_new(edit self) { @seen = Seen {} }
+pub fn Saves.open_new(edit self) { @seen = Seen.nothing() }
 
-fn Saves.held_for(self, id: PlanId) -> Change? {
-  @held.first_where(each => each.change.id() == id)?.change
-}
-
-// The plans that have a play or a wipe held, by size and number. A cursor isn't worth a warning.
+// The plans that have a play or a wipe held, by size and number. Leaving isn't worth a warning.
 pub fn Saves.unsaved(self) -> List<PlanId> {
-  ids = @held.filter(each => each.change is not :move_cursor(_)).map(each => each.change.id())
+  ids = @held.filter(each => each.change is not :leave(_)).map(each => each.change.id())
   ids.sorted_by(id => (Int(id.tent), id.number))
 }
 
@@ -103,118 +72,94 @@ pub fn Saves.has(self, id: PlanId) -> Bool {
 }
 
 // Saves a play on the open plan, whatever its file holds.
-pub fn Saves.play(edit self, take work: Work) {
-  // After a wipe, even one that failed, the work goes on from an empty plan.
-  if @held_for(work.id) is some(:wipe(_)) { @seen.saved_in = none }
-  @seen.stamps.push(work.stamp)
-  @write_or_hold(:save(work))
-}
+pub fn Saves.play(edit self, take work: Work) { @write_or_hold(:play(work)) }
 
 // Wipes the open plan, whatever its file holds.
-pub fn Saves.wipe(edit self, id: PlanId) {
-  @write_or_hold(:wipe(id))
-  if @held_for(id) is none { @seen.saved_in = none }
-}
+pub fn Saves.wipe(edit self, id: PlanId) { @write_or_hold(:wipe(id)) }
 
-// `work` is the open plan's, if it has any.
+// `work` is the open plan's, if it has any. Leaving may not replace just anything, as playing does,
+// so the work is held and then judged with the rest.
 pub fn Saves.leave(edit self, take work: Work?) {
   if work is some(left) {
-    // If the work is still to be saved, there's no file to move the cursor in.
-    is_unsaved = @held_for(left.id) is some(:save(_))
-    @release(left.id)
-    @held.push(Held {
-      change: if is_unsaved { :save(left) } else { :move_cursor(left) },
-      seen: @seen,
-    })
+    is_play_held = @held_for(left.id) is some(held) and held.change is :play(_)
+    @drop_held(left.id)
+    @hold(if is_play_held { :play(left) } else { :leave(left) })
   }
 
-  @retry()
+  @try_held()
 }
 
-fn Saves.release(edit self, id: PlanId) { @held.retain(each => each.change.id() != id) }
+fn Saves.held_for(self, id: PlanId) -> read Held? {
+  @held.first_where(each => each.change.id() == id)
+}
+
+fn Saves.hold(edit self, take change: Change) { @held.push(Held { change, seen: @seen }) }
+
+fn Saves.drop_held(edit self, id: PlanId) { @held.retain(each => each.change.id() != id) }
 
 fn Saves.write_or_hold(edit self, take change: Change) {
-  @seen.is_changed_here = true
-  @release(change.id())
-  @retry()
-  if not (@write_at_once(change) catch _ { false }) { @held.push(Held { change, seen: @seen }) }
+  is_wipe_held = @held_for(change.id()) is some(held) and held.change is :wipe(_)
+  @seen.note_made(change, is_wipe_held)
+  @drop_held(change.id())
+  @try_held()
+
+  folder = @folder else return @hold(change)
+  folder_id = @try_first_time(folder, change) catch _ { return @hold(change) }
+  @seen.note_done(change, folder_id)
 }
 
-// Returns false if there's no folder to write in.
-fn Saves.write_at_once(edit self, change: Change) -> Bool {
-  folder = @folder else return false
-  if not folder.exists() {
-    if change is :wipe(_) { return true }
-    @make_folder(folder)
-  }
+// Returns the folder that it wrote in, or none if there was nothing to write.
+fn Saves.try_first_time(edit self, folder: SaveFolder, change: Change) -> FolderId? {
+  has_folder = folder.exists()
+  if first_verdict(change, has_folder) is :drop { return none }
+  if not has_folder { @make_folder(folder) }
 
   // Plays and wipes share the lock, so that they never wait for each other.
   _lock = folder.lock(is_shared: true)
-  here = folder.identify()
+  folder_id = folder.identify()
   write(folder, change)
-  @seen.saved_in = here
-  true
+  folder_id
 }
 
-// Writes each held change, or drops it if it has to give way. One that fails stays held.
-fn Saves.retry(edit self) {
+// Carries out the verdict on each held change. Whatever fails stays held.
+fn Saves.try_held(edit self) {
   folder = @folder else return
   if @held.is_empty() { return }
 
+  has_folder = folder.exists() catch _ { return }
+  if not has_folder {
+    @held.retain(held => held.verdict(:no_folder) is not :drop)
+    if @held.any(held => held.verdict(:no_folder) is :write) {
+      @make_folder(folder) catch _ { return }
+    }
+  }
+
   // The lock keeps other windows out between looking at a file and writing it. It's taken once, so
   // that however many plans are held, the wait fits in the time that a signal allows.
-  _lock = @lock_to_retry(folder) catch _ { return }
-  @held.retain(held => not (settle(folder, held) catch _ { false }))
-}
-
-fn Saves.lock_to_retry(edit self, folder: SaveFolder) -> io.Lock {
-  if not folder.exists() {
-    @held.retain(each => not (each.change is :wipe(_) and each.seen.saved_in is none))
-    if @held.any(each => each.seen.is_changed_here and each.change is not :wipe(_)) {
-      @make_folder(folder)
+  _lock = folder.lock() catch _ { return }
+  @held.retain(held => {
+    verdict = held.verdict(look_at_file(folder, held)) catch _ { return true }
+    if verdict is :write {
+      write(folder, held.change) catch _ { return true }
     }
-  }
 
-  folder.lock()
+    verdict is :hold
+  })
 }
 
-// Returns false if the change has to stay held.
-fn settle(folder: SaveFolder, held: Held) -> Bool {
-  seen = held.seen
-  is_same_folder = seen.saved_in is some(known) and folder.identify() == known
-  may_write = match folder.read(held.change.id()) {
-    :work(saved) => seen.stamps.has(saved.stamp) or (seen.is_changed_here and is_impossible(saved))
-    :damaged => seen.is_changed_here
-    :nothing => match held.change {
-      :save(_) => not is_same_folder
-      // No play is at stake, so this takes no chance on undoing a wipe in some other folder.
-      :move_cursor(_) => seen.is_changed_here and seen.saved_in is none
-      // What's to be wiped may be out of reach.
-      :wipe(_) => return is_same_folder or seen.saved_in is none
-    }
-  }
-
-  if may_write { write(folder, held.change) }
-  true
+fn look_at_file(folder: SaveFolder, held: Held) -> Found {
+  is_same_folder = held.seen.saved_in is some(known) and folder.identify() == known
+  held.seen.classify(folder.read(held.change.id()), is_same_folder)
 }
 
-fn is_impossible(saved: Work) -> Bool {
-  saved.replay(generate(saved.id.tent, saved.id.number)) is none
-}
-
-// Work that went missing along with its folder wasn't wiped, and the new one may get the same
-// inode.
 fn Saves.make_folder(edit self, folder: SaveFolder) {
   folder.make()
-  @seen.saved_in = none
-  for edit held in @held {
-    if held.change is not :wipe(_) { held.seen.saved_in = none }
-  }
+  forget_old_folder(edit @seen, edit @held)
 }
 
 fn write(folder: SaveFolder, change: Change) {
   match change {
-    :save(changed) | :move_cursor(changed) => folder.save(changed)
+    :play(changed) | :leave(changed) => folder.save(changed)
     :wipe(id) => folder.remove(id)
   }
 }
