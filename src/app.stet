@@ -1,7 +1,7 @@
 // The state of the interface, and what the player can do to it.
 import ./canvas { Height, Pole, Square }
 import ./deduce { Hint, heights_in }
-import ./game { Game, Move, Refusal }
+import ./game { Game, Move }
 import ./generate { PlanId, Tent, generate }
 import ./plan { Plan, solves }
 import ./puzzle { Puzzle }
@@ -9,18 +9,16 @@ import ./saves { Saves }
 import ./skyline
 import ./work { Stamp, Work }
 
-// What the foreman says, under the plan.
-pub type Message =
-  | welcome
-  | welcome_back
-  | unreadable
-  | refused(Refusal, Height)
+// What the foreman says, under the plan. With nothing special to say, he gives the `usual` advice.
+pub type Message = usual | welcome_back | unreadable | refused(Refusal) | hint(Hint) | out_of_hints
+
+// Why a key did nothing.
+pub type Refusal =
+  | cannot_place(game.Refusal, Height)
   | nothing_to_undo
   | nothing_to_redo
   | nothing_to_mark
   | no_roof_height
-  | hint(Hint)
-  | out_of_hints
 
 // A box over the game, which takes every key while it's open.
 pub type Dialog = new_plan(others: List<Progress>) | start_again | rules
@@ -37,7 +35,7 @@ pub data App {
   cursor: Square = Square { column: 0, row: 0 },
   // The height of the pole that Space places.
   in_hand: Height,
-  message: Message = :welcome,
+  message: Message = :usual,
   dialog: Dialog? = none,
   // What the side view shows now, which lags behind the poles.
   outline: List<Int>,
@@ -92,13 +90,12 @@ pub fn App.pick_next(edit self, step: Int) {
 }
 
 pub fn App.place(edit self, height: Height) {
-  is_move = @game.place(Pole { square: @cursor, height }) catch refusal {
-    @message = :refused(refusal, height)
-    return
+  is_move = @game.place(Pole { square: @cursor, height }) catch reason {
+    return @refuse(:cannot_place(reason, height))
   }
 
   @in_hand = height
-  @message = :welcome
+  @message = :usual
   if is_move { @note_play() }
 }
 
@@ -130,26 +127,27 @@ pub fn App.pencil_in(edit self) {
     @note_play()
     @forget_refusal()
   } else if @plan().roof_measurement_on(@cursor) is none {
-    @message = :no_roof_height
+    @refuse(:no_roof_height)
   } else {
-    @message = :nothing_to_mark
+    @refuse(:nothing_to_mark)
   }
 }
 
-fn App.note_play(edit self) {
-  @is_save_due = true
-  if @message is :welcome_back | :unreadable { @message = :welcome }
-}
-
 pub fn App.undo(edit self) {
-  if @game.undo() is some(move) { @point_at(move) } else { @message = :nothing_to_undo }
+  move = @game.undo() else return @refuse(:nothing_to_undo)
+  @point_at(move)
+  @message = :usual
+  @note_play()
 }
 
 pub fn App.redo(edit self) {
-  if @game.redo() is some(move) { @point_at(move) } else { @message = :nothing_to_redo }
+  move = @game.redo() else return @refuse(:nothing_to_redo)
+  @point_at(move)
+  @message = :usual
+  @note_play()
 }
 
-// After a move is undone or redone.
+// Puts the cursor on the move's square and picks its pole, if it has those.
 fn App.point_at(edit self, move: Move) {
   match move {
     :place(pole) | :take_down(pole) | :mark(pole) =>
@@ -157,9 +155,6 @@ fn App.point_at(edit self, move: Move) {
     :take_all_down => {}
     :pencil_in(square) => @cursor = square
   }
-
-  @message = :welcome
-  @note_play()
 }
 
 // The plan shows what's ruled out for the pole in hand, so this picks up the pole that it's about.
@@ -234,10 +229,13 @@ pub fn App.move_canvas(edit self) {
   skyline.winch(edit @outline, skyline.outline(@plan(), @game.poles))
 }
 
+fn App.note_play(edit self) {
+  @is_save_due = true
+  if @message is :welcome_back | :unreadable { @message = :usual }
+}
+
+fn App.refuse(edit self, refusal: Refusal) { @message = :refused(refusal) }
+
 fn App.forget_refusal(edit self) {
-  match @message {
-    :refused(_, _) | :nothing_to_undo | :nothing_to_redo | :nothing_to_mark | :no_roof_height =>
-      @message = :welcome
-    :welcome | :welcome_back | :unreadable | :hint(_) | :out_of_hints => {}
-  }
+  if @message is :refused(_) { @message = :usual }
 }

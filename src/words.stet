@@ -1,8 +1,8 @@
 // What the foreman says.
-import ./app { App }
-import ./canvas { Height, Pole }
+import ./app { App, Refusal }
+import ./canvas { Pole }
 import ./deduce { Hint, overshoots }
-import ./game { Game, Refusal }
+import ./game { Game }
 import ./plan { Measurement }
 
 // A hint names the squares that are left if there are no more than this.
@@ -37,33 +37,34 @@ pub fn message(app: App) -> Text {
   }
 
   match app.message {
-    :refused(refusal, height) => refused(refusal, height)
+    :refused(refusal) => refused(refusal)
     :welcome_back => "Welcome back. Your work is as you left it. Press ? for help."
     :unreadable => "This plan's saved work couldn't be read, so it starts afresh."
-    :nothing_to_undo => "Nothing to undo."
-    :nothing_to_redo => "Nothing to redo."
-    :nothing_to_mark => "Nothing more to mark here."
-    :no_roof_height => "Press t on a roof height, such as =4."
     :hint(hint) => "Hint {app.game.hints_shown}: {because(hint)} {outcome(hint, app.game)}"
     :out_of_hints => {
       "There's nothing more to rule out. Pick each pole with Tab, and put it on a square outside "
         + "the ring that has no ×."
     }
-    :welcome if app.game.poles.size == app.plan().stock.size => {
+    :usual if app.game.poles.size == app.plan().stock.size => {
       "Every pole is up, but the roof doesn't match the plan yet. Look for a measurement with no ✓."
     }
-    :welcome => {
+    :usual => {
       "Place every pole so that the roof meets each measurement. Canvas drops 1 for each step "
         + "along a row or a column, and the highest support wins. Press ? for help."
     }
   }
 }
 
-fn refused(refusal: Refusal, height: Height) -> Text {
+fn refused(refusal: Refusal) -> Text {
   match refusal {
-    :no_such_pole => "This tent has no pole of height {height}."
-    :not_allowed_there => "The ring has to stay clear."
-    :all_in_use => "Every ▲{height} is already up. Take one down first, with Space."
+    :cannot_place(:no_such_pole, height) => "This tent has no pole of height {height}."
+    :cannot_place(:not_allowed_there, _) => "The ring has to stay clear."
+    :cannot_place(:all_in_use, height) =>
+      "Every ▲{height} is already up. Take one down first, with Space."
+    :nothing_to_undo => "Nothing to undo."
+    :nothing_to_redo => "Nothing to redo."
+    :nothing_to_mark => "Nothing more to mark here."
+    :no_roof_height => "Press t on a roof height, such as =4."
   }
 }
 

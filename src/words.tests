@@ -1,6 +1,6 @@
 // A doubtful player takes each hint, and checks every number, square and pole in its sentences
 // against the plan on the screen. This uses none of the program's own arithmetic.
-import ./canvas { Square }
+import ./canvas { Height, Square }
 import ./generate { Tent }
 import ./plan { Plan }
 import ./screens { Player, Screen }
