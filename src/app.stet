@@ -2,7 +2,7 @@
 import ./canvas { Height, Pole, Square }
 import ./deduce { Hint, heights_in }
 import ./game { Game, Move }
-import ./generate { PlanId, Tent, generate }
+import ./generate { PlanId }
 import ./plan { Plan, solves }
 import ./puzzle { Puzzle }
 import ./saves { Saves }
@@ -39,34 +39,35 @@ pub data App {
   dialog: Dialog? = none,
   // What the side view shows now, which lags behind the poles.
   outline: List<Int>,
-  saves: Saves = Saves.nowhere(),
+  saves: Saves,
   // A plan that was never played has none.
   stamp: Stamp? = none,
   // Whether the plan has been played since the last try at saving it.
   is_save_due: Bool = false,
 }
 
-pub fn App.new(take puzzle: Puzzle, id: PlanId = PlanId { tent: :small, number: 0 }) -> App {
+pub fn App.new(id: PlanId, take puzzle: Puzzle, take saves: Saves) -> App {
   tallest = puzzle.plan.stock.max() else panic("every tent has poles")
   outline = skyline.outline(puzzle.plan, [])
-  App { id, game: Game.new(puzzle), in_hand: tallest, outline }
-}
-
-pub fn App.deal(tent: Tent, number: Int) -> App {
-  App.new(generate(tent, number), PlanId { tent, number })
+  App { id, game: Game.new(puzzle), in_hand: tallest, outline, saves }
 }
 
 // A plan that was never played has none.
 pub fn App.work(self) -> Work? { Work.of(@id, @game, @cursor, @in_hand, try @stamp) }
 
-// Returns false, and changes nothing, if the work is impossible for this plan.
-pub fn App.resume(edit self, work: Work) -> Bool {
-  @game = work.replay(copy @game.puzzle) else return false
-  (@cursor, @in_hand) = (work.cursor, work.in_hand)
-  @outline = skyline.outline(@plan(), @game.poles)
-  @message = :welcome_back
-  @stamp = work.stamp
-  true
+// `game` is what the work gives when it's replayed.
+pub fn App.resume(work: Work, take game: Game, take saves: Saves) -> App {
+  outline = skyline.outline(game.puzzle.plan, game.poles)
+  App {
+    id: work.id,
+    game,
+    cursor: work.cursor,
+    in_hand: work.in_hand,
+    message: :welcome_back,
+    outline,
+    saves,
+    stamp: work.stamp,
+  }
 }
 
 pub fn App.plan(self) -> read Plan { @game.puzzle.plan }

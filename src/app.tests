@@ -1,7 +1,8 @@
 // Plays generated keys, and compares the screen with a plain model that's written from NOTES.md.
 import ./exhaustive { roof_over }
-import ./screens { Player, Screen }
-import ./sketches { at, poles_at, sample_puzzle }
+import ./generate { Tent }
+import ./screens { Player, Screen, dealt_app, sample_app }
+import ./sketches { at, poles_at }
 
 // With few squares, the keys often meet a pole. The sample's ring has c2, and its answer the last
 // three. The first two have roof heights, which some poles are too tall for at once.
@@ -165,7 +166,7 @@ fn Model.expect_on(self, screen: Screen) {
 }
 
 test "the screen agrees with a plain model after any keys" (steps: List<Step>, starts_won: Bool) {
-  var player = Player.new(App.new(sample_puzzle())), model = Model { poles: [] }
+  var player = Player.new(sample_app()), model = Model { poles: [] }
   for pole in poles_at(if starts_won { "4d1 2b3 2f3" } else { "" }) {
     model.expect_on(model.take_step(edit player, pole.square, :digit(pole.height)))
   }
@@ -177,7 +178,7 @@ test "the screen agrees with a plain model after any keys" (steps: List<Step>, s
 
 test "any moves can be undone to the start, and then redone" (steps: List<Step>) {
   set_time_limit(120s)
-  var player = Player.new(App.new(sample_puzzle())), model = Model { poles: [] }
+  var player = Player.new(sample_app()), model = Model { poles: [] }
   for step in steps.first_items(15) {
     _ = model.take_step(edit player, at(squares[step.square]), step.key)
   }
@@ -188,7 +189,7 @@ test "any moves can be undone to the start, and then redone" (steps: List<Step>)
 }
 
 test "u takes back a pole that moved and the one that it replaced, as one move" {
-  var player = Player.new(App.deal(:small, 1))
+  var player = Player.new(dealt_app(:small, 1))
   expect player.press("6>46").poles() == "6b1"
   undone = player.press_on(at("f6"), "u")
   expect undone.poles() == "6a1 4b1" and undone.cursor() == at("b1") and undone.in_hand() == 6
@@ -200,7 +201,7 @@ test "u takes back a pole that moved and the one that it replaced, as one move" 
 }
 
 test "only a new move ends what could be redone, and hints stay taken" {
-  var player = Player.new(App.deal(:small, 1))
+  var player = Player.new(dealt_app(:small, 1))
   _ = player.press("4u9")
   _ = player.press_on(at("c2"), "6")
   expect player.press_on(at("f6"), "\x7fch").message().starts_with("Hint 1:")
@@ -211,13 +212,13 @@ test "only a new move ends what could be redone, and hints stay taken" {
 }
 
 test "placing a pole where it stands is no move" {
-  var player = Player.new(App.new(sample_puzzle()))
+  var player = Player.new(sample_app())
   expect player.press("2>2>4u<<2r").poles() == "2a1 2b1 4c1"
   expect player.press("4uuu").poles() == ""
 }
 
 test "x on a hint's cross is a move, though the screen doesn't change" {
-  var player = Player.new(App.deal(:small, 1))
+  var player = Player.new(dealt_app(:small, 1))
   _ = player.press("h>6u")
   before = player.wait()
   expect before.is_crossed(at("b1")) and player.press("x") == before
@@ -225,7 +226,7 @@ test "x on a hint's cross is a move, though the screen doesn't change" {
 }
 
 test "the winning move can be undone, and so can c, which leaves the pencil marks" {
-  var player = Player.new(App.deal(:small, 1))
+  var player = Player.new(dealt_app(:small, 1))
   _ = player.press("x")
   player.put_up(poles_at("6f2 4d1 3b6"))
   expect player.press("r").message().starts_with("The tent is up!")
@@ -251,7 +252,7 @@ const marks_from_a1: List<Text> = [
 ]
 
 test "t marks where each pole is too tall, and keeps the cursor, the picked pole and the hints" {
-  var player = Player.new(App.deal(:small, 1))
+  var player = Player.new(dealt_app(:small, 1))
   screen = player.press("t")
   expect screen.cursor() == at("a1") and screen.in_hand() == 6
   expect player.marks() == marks_from_a1
@@ -259,7 +260,7 @@ test "t marks where each pole is too tall, and keeps the cursor, the picked pole
 }
 
 test "t is one move, and undoing or redoing it goes to the measurement with the same pole" {
-  var player = Player.new(App.deal(:small, 1))
+  var player = Player.new(dealt_app(:small, 1))
   _ = player.press("t")
   undone = player.press_on(at("f6"), "\tu")
   expect undone.cursor() == at("a1") and undone.in_hand() == 4 and player.marks() == ["", "", ""]
@@ -272,7 +273,7 @@ test "t is one move, and undoing or redoing it goes to the measurement with the 
 }
 
 test "u after t leaves a mark that I had made myself" {
-  var player = Player.new(App.deal(:small, 1))
+  var player = Player.new(dealt_app(:small, 1))
   _ = player.press(">x<t")
   expect player.marks() == marks_from_a1
   _ = player.press("u")
@@ -280,7 +281,7 @@ test "u after t leaves a mark that I had made myself" {
 }
 
 test "a second t has nothing to mark, and x rubs out what the first one marked" {
-  var player = Player.new(App.deal(:small, 1))
+  var player = Player.new(dealt_app(:small, 1))
   _ = player.press_on(at("e2"), "t")
   expect player.marks() == ["e2", "", ""]
   expect player.press("t").message() == "Nothing more to mark here."
@@ -289,7 +290,7 @@ test "a second t has nothing to mark, and x rubs out what the first one marked" 
 }
 
 test "t is refused where there's no roof height, and that's no move" {
-  var player = Player.new(App.deal(:small, 1))
+  var player = Player.new(dealt_app(:small, 1))
   _ = player.press_on(at("b1"), "4u")
   for square in ["b1", "c2"] {
     expect player.press_on(at(square), "t").message() == "Press t on a roof height, such as =4."
@@ -300,26 +301,26 @@ test "t is refused where there's no roof height, and that's no move" {
 }
 
 test "t's refusals go away as others do" {
-  var player = Player.new(App.deal(:small, 1)), other = Player.new(App.deal(:small, 1))
+  var player = Player.new(dealt_app(:small, 1)), other = Player.new(dealt_app(:small, 1))
   (start, key) = (each("t", "t>"), each("v", "\t", "x", "c", "4", " ", "\x7f", "u", "r", "h"))
   expect player.press(start + "t" + key).message() == other.press(start + "9" + key).message()
 }
 
 test "t ends a refusal, but leaves a hint showing, as x does" {
-  var player = Player.new(App.deal(:small, 1))
+  var player = Player.new(dealt_app(:small, 1))
   expect player.press("9t").message().starts_with("Place every pole")
   expect player.press_on(at("e2"), "ht").message().starts_with("Hint 1:")
 }
 
 test "neither of t's refusals shows while the tent is up, or once it's down again" {
-  var player = Player.new(App.deal(:small, 1))
+  var player = Player.new(dealt_app(:small, 1))
   player.put_up(poles_at("6f2 4d1 3b6"))
   expect player.press_on(at(each("a1", "b1")), "tt").message().starts_with("The tent is up!")
   expect player.press(each("c", "uu", "6\x7f")).message().starts_with("Place every pole")
 }
 
 test "nine presses of t make the 173 marks of large 1" {
-  var player = Player.new(App.deal(:large, 1))
+  var player = Player.new(dealt_app(:large, 1))
   for square in "d1 e1 h2 a3 g5 b6 d6 e6 b7".words() { _ = player.press_on(at(square), "t") }
   expect player.marks().map(marks => marks.words().count()) == [53, 50, 39, 22, 9]
 
@@ -334,7 +335,7 @@ test "nine presses of t make the 173 marks of large 1" {
 
 test "t on every square of a dealt plan never marks where a pole belongs" {
   set_time_limit(120s)
-  var app = App.deal(each(Tent.all), each(1..=3))
+  var app = dealt_app(each(Tent.all), each(1..=3))
   for square in app.plan().squares() {
     app.cursor = square
     app.pencil_in()

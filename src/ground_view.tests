@@ -2,7 +2,7 @@
 import ./canvas { Pole, Square }
 import ./generate { Tent }
 import ./plan { Plan }
-import ./screens { Player }
+import ./screens { Player, dealt_app }
 
 fn in_reading_order(plan: Plan) -> Plan {
   Plan {
@@ -42,17 +42,17 @@ fn follow_the_crosses(app: App) {
 
 test "the screen always shows the whole plan, and its crosses lead to the solution" {
   set_time_limit(120s)
-  follow_the_crosses(App.deal(each(Tent.all), each(1..=4)))
+  follow_the_crosses(dealt_app(each(Tent.all), each(1..=4)))
 }
 
 test "it does so for a small plan of any number" (number: Int) {
   set_time_limit(120s)
-  follow_the_crosses(App.deal(:small, number))
+  follow_the_crosses(dealt_app(:small, number))
 }
 
 test "neither the cursor, a pole nor a pencil mark hides any of the plan" {
   set_time_limit(120s)
-  app = App.deal(each(Tent.all), 1)
+  app = dealt_app(each(Tent.all), 1)
   dealt = in_reading_order(app.plan())
   var player = Player.new(app)
   for square in dealt.squares() {
@@ -77,7 +77,7 @@ test "the hints show the same crosses, whatever the player has put on the plan" 
   touches: List<Touch>,
 ) {
   set_time_limit(120s)
-  app = App.deal(:small, number)
+  app = dealt_app(:small, number)
   var bare = Player.new(copy app), busy = Player.new(copy app)
   for touch in touches.first_items(12) {
     _ = busy.press_on(Square { column: touch.column, row: touch.row }, keys_for(touch.action))

@@ -1,13 +1,15 @@
 // One window's saves. It looks at the folder, asks save_rules.stet what to do, and does that.
 import settings
+import ./game { Game }
 import ./generate { PlanId }
+import ./puzzle { Puzzle }
 import ./save_folder { FolderId, SaveFolder }
 import ./save_rules { Change, Found, Held, Seen, first_verdict, forget_old_folder }
 import ./work { Work }
 
 // There's no folder if the environment names none, and then every save fails.
 pub type Saves {
-  folder: SaveFolder? = none,
+  folder: SaveFolder?,
   // The last change to each plan, until it's written or dropped. A play or a wipe comes here if its
   // first try fails, and a plan that's left comes here untried. It stands in for that plan's file.
   held: List<Held> = [],
@@ -15,34 +17,38 @@ pub type Saves {
   seen: Seen = Seen.nothing(),
 }
 
-pub fn Saves.nowhere() -> Saves { Saves {} }
+// What a plan has when it's opened. The game is what the work gives when it's replayed.
+pub type Loaded = nothing | unreadable | work(Work, Game)
 
 pub fn Saves.of_user() -> Saves {
   path = settings.path("BIGTOP_SAVES") else settings.path("HOME/.local/state/bigtop")
   Saves { folder: path.map(named => SaveFolder { path: named }) }
 }
 
-// Makes this the open plan, and passes any work on it to `resume`, which returns false if that's
-// impossible for the plan. Returns false if the plan has work that couldn't be loaded.
-pub fn Saves.open(edit self, id: PlanId, resume: fn(Work) -> Bool) -> Bool {
+// Makes this the open plan, and loads any work on it.
+pub fn Saves.open(edit self, id: PlanId, puzzle: Puzzle) -> Loaded {
   if @held_for(id) is some(held) {
     held_work = held.change.work()
     @seen = held.seen
-    return resume(held_work else return true)
+    return load(held_work else return :nothing, puzzle)
   }
 
   @seen = Seen.nothing()
-  folder = @folder else return true
-  (folder_id, contents) = (folder.identify(), folder.read(id)) catch _ { return false }
-  match contents {
-    :nothing => true
-    :damaged => false
-    :work(saved) => {
-      if not resume(saved) { return false }
-      @seen = Seen.of(saved, folder_id)
-      true
-    }
+  folder = @folder else return :nothing
+  (folder_id, contents) = (folder.identify(), folder.read(id)) catch _ { return :unreadable }
+  loaded: Loaded = match take contents {
+    :nothing => :nothing
+    :damaged => :unreadable
+    :work(saved) => load(saved, puzzle)
   }
+
+  if loaded is :work(saved, _) { @seen = Seen.of(saved, folder_id) }
+  loaded
+}
+
+fn load(take work: Work, puzzle: Puzzle) -> Loaded {
+  game = work.replay(puzzle) else return :unreadable
+  :work(work, game)
 }
 
 // Turns to a plan that has no saved work.

@@ -1,15 +1,17 @@
 import system { FakeDisk }
-import ./app { App }
 import ./visits
 
 with Fs, Disk, FileInfo, FileControl = FakeDisk.new()
+
+// For tests that play with no disk.
+pub fn nowhere() -> Saves { Saves { folder: none } }
 
 fn in_folder() -> Saves { Saves { folder: SaveFolder { path: "saves" } } }
 
 test "a new plan is never one that has saved work, even damaged work" {
   run_as_written()
   for number in [7, 8] { Fs.files["saves/small-{number}.work"] = [] }
-  var app = App { ..App.deal(:small, 1), saves: in_folder() }
+  var app = visits.open(in_folder(), PlanId { tent: :small, number: 1 })
   Random.below.answer_next(6)
   visits.deal(edit app, :small)
   expect app.id == PlanId { tent: :small, number: 9 }

@@ -5,8 +5,20 @@ import extra/term_ui as ui
 import extra/tui { Frame, Run }
 import ./app { App }
 import ./canvas { Height, Pole, Square }
+import ./generate { PlanId, Tent, generate }
 import ./plan { Kind, Measurement, Plan }
+import ./saves
+import ./sketches { sample_puzzle }
 import ./view
+
+pub fn dealt_app(tent: Tent, number: Int) -> App {
+  App.new(PlanId { tent, number }, generate(tent, number), saves.nowhere())
+}
+
+// The sample is never dealt, so its size and number are made up.
+pub fn sample_app() -> App {
+  App.new(PlanId { tent: :small, number: 0 }, sample_puzzle(), saves.nowhere())
+}
 
 // In `keys`, the arrows are written as < > ^ and v.
 pub fn with_arrows(keys: Str) -> Text {

@@ -3,7 +3,7 @@
 import ./canvas { Square }
 import ./exhaustive { roof_over }
 import ./generate { Tent }
-import ./screens { Player }
+import ./screens { Player, dealt_app }
 
 // How high the canvas reaches, in eighths of a row.
 fn canvas_top(side: [Char]) -> Int {
@@ -14,7 +14,7 @@ fn canvas_top(side: [Char]) -> Int {
 
 test "each column shows its tallest pole, or else its highest roof" {
   set_time_limit(120s)
-  app = App.deal(each(Tent.all), each(1..=3))
+  app = dealt_app(each(Tent.all), each(1..=3))
   poles = app.game.puzzle.answer
   var player = Player.new(copy app)
   player.put_up(poles)

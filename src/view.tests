@@ -1,11 +1,11 @@
 // A Player runs the view with no terminal.
 import ./canvas { Pole }
-import ./screens { Player }
-import ./sketches { at, poles_at, sample_puzzle }
+import ./screens { Player, dealt_app, sample_app }
+import ./sketches { at, poles_at }
 
 // Types the keys into a game of the sample puzzle, and returns the state and the screen.
 fn play(keys: Str) -> (App, Text) {
-  var player = Player.new(App.new(sample_puzzle()))
+  var player = Player.new(sample_app())
   _ = player.press("")
   screen = player.frame_after(keys).text()
   (player.app, screen)
@@ -53,7 +53,7 @@ test "Space places the pole in hand or takes one down, and Tab picks another" {
 }
 
 test "Tab steps along the rack, and Shift-Tab steps back" {
-  var player = Player.new(App.deal(:small, 1))
+  var player = Player.new(dealt_app(:small, 1))
   expect ["\t", "\t", "\t"].map(key => player.press(key).in_hand()) == [4, 3, 6]
   expect ["\x1b[Z", "\x1b[Z", "\x1b[Z"].map(key => player.press(key).in_hand()) == [3, 4, 6]
 }
@@ -91,13 +91,13 @@ test "the tent is up only when the plan is met" {
 }
 
 test "a window of any size can be drawn, and a small one says so" (columns: u8, rows: u8) {
-  var player = Player.new(App.new(sample_puzzle()), (Int(columns), Int(rows)))
+  var player = Player.new(sample_app(), (Int(columns), Int(rows)))
   screen = player.frame_after("").text()
   expect screen.contains("POLES") == (columns >= 80 and rows >= 24)
 }
 
 test "in a small window the game waits, and it's as it was when the window grows" {
-  var player = Player.new(App.new(sample_puzzle()))
+  var player = Player.new(sample_app())
   before = player.frame_after("2>h").text()
 
   player.resize(each((79, 24), (80, 23)))
@@ -109,7 +109,7 @@ test "in a small window the game waits, and it's as it was when the window grows
 }
 
 test "q quits from a dialog, and from a window that's too small" {
-  var player = Player.new(App.new(sample_puzzle()))
+  var player = Player.new(sample_app())
   _ = player.press(each("", "n", "na", "?"))
   player.resize(each((80, 24), (40, 10)))
   _ = player.press("")
@@ -121,7 +121,7 @@ test "q quits from a dialog, and from a window that's too small" {
 
 // What's written on the ground plan in the styles that pass the test.
 fn styled_after(keys: Str, is_wanted: fn(Style) -> Bool) -> List<Text> {
-  var player = Player.new(App.new(sample_puzzle()))
+  var player = Player.new(sample_app())
   runs = player.frame_after(keys).runs()[1..10].flat_map(line => copy line)
   runs.filter(run => is_wanted(run.style)).map(run => "{run.text.trim()}")
 }
@@ -133,7 +133,7 @@ test "a pole turns red once a hint has ruled out its square, and not before" {
 }
 
 test "a cross shows under the cursor on a terminal that has 16 colors" {
-  var player = Player.new(App.new(sample_puzzle()))
+  var player = Player.new(sample_app())
   expect player.press("hh\t").work_on(at("a1")) == "×"
   expect player.invisible_text(:ansi16) == []
 }
@@ -141,7 +141,7 @@ test "a cross shows under the cursor on a terminal that has 16 colors" {
 test "nothing is drawn in the color of its background" (choices: List<u8>, starts_won: Bool) {
   set_time_limit(120s)
   keys = "<>^v\t 24xth".char_list()
-  var player = Player.new(App.new(sample_puzzle()))
+  var player = Player.new(sample_app())
   _ = player.press(if starts_won { winning_keys } else { "" })
   for choice in choices.first_items(20) {
     _ = player.press("{keys[choice % keys.size]}")
@@ -152,7 +152,7 @@ test "nothing is drawn in the color of its background" (choices: List<u8>, start
 
 test "nor is it as a tent of any size goes up, under a sky that turns to dawn" {
   set_time_limit(120s)
-  app = App.deal(each(Tent.all), each(1..=3))
+  app = dealt_app(each(Tent.all), each(1..=3))
   var player = Player.new(copy app)
   for pole in app.game.puzzle.answer {
     player.put_up([pole])
@@ -232,7 +232,7 @@ test "the hints run out" {
 
 test "every hint fits on the screen, and following them wins" {
   set_time_limit(120s)
-  var player = Player.new(App.deal(each(Tent.all), each(1, 2)))
+  var player = Player.new(dealt_app(each(Tent.all), each(1, 2)))
   for _ in 0..player.app.game.puzzle.hints.size {
     screen = player.frame_after("h").text()
     expect screen.words().list().join(" ").contains(words.message(player.app))
@@ -264,7 +264,7 @@ fn side_after(edit player: Player, keys: Str, time: Duration) -> Text {
 }
 
 test "the side view rises when a pole goes up, and sinks when it comes down" {
-  var player = Player.new(App.new(sample_puzzle()))
+  var player = Player.new(sample_app())
   flat = side_after(edit player, "", 0s)
   expect flat.count("█") == 0
 
@@ -277,7 +277,7 @@ test "the side view rises when a pole goes up, and sinks when it comes down" {
 }
 
 test "the trapeze is hung once it has room, and the artist comes out when the tent is up" {
-  var player = Player.new(App.new(sample_puzzle()))
+  var player = Player.new(sample_app())
   expect side_after(edit player, "", 0s).contains("╌╌╌╌")
   expect side_after(edit player, ">>>4", 1s).contains("╰─╯")
   expect side_after(edit player, "vv<<2>>>>2", 1s).contains("│o│")

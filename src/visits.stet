@@ -1,33 +1,41 @@
 // Opening a plan, saving it as it's played, and leaving it.
 import ./app { App, Progress }
-import ./generate { PlanId, Tent }
+import ./game { Game }
+import ./generate { PlanId, Tent, generate }
+import ./puzzle { Puzzle }
 import ./saves { Saves }
 import ./work { Stamp }
 
 const max_offered = 5
 
 // Opens the plan as it was left, or else afresh.
-pub fn open(take saves: Saves, id: PlanId) -> App { enter(saves, App.deal(id.tent, id.number)) }
+pub fn open(take saves: Saves, id: PlanId) -> App {
+  open_dealt(saves, id, generate(id.tent, id.number))
+}
+
+fn open_dealt(take saves: Saves, id: PlanId, take puzzle: Puzzle) -> App {
+  match saves.open(id, puzzle) {
+    :nothing => App.new(id, puzzle, saves)
+    :unreadable => App { ..App.new(id, puzzle, saves), message: :unreadable }
+    :work(work, game) => App.resume(work, game, saves)
+  }
+}
 
 // Opens the unfinished plan that was played last, of this size or of any, or else deals one.
 pub fn open_latest(take saves: Saves, tent: Tent?) -> App {
   latest = unfinished(saves, 1, id => tent is none or tent == id.tent).first()
     else return open_new(saves, tent else :small)
 
-  enter(saves, App.new(latest.game.puzzle, latest.id))
+  // The search replayed the work just to see that it's possible, so only its puzzle is kept.
+  // Opening loads the work again, because that's what records it as seen, and in which folder.
+  // Another window may also have played it during the search.
+  open_dealt(saves, latest.id, latest.game.puzzle)
 }
 
 fn open_new(take saves: Saves, tent: Tent) -> App {
   saves.open_new()
-  App { ..App.deal(tent, unused_number(saves, tent)), saves }
-}
-
-// Loads any work into a plan that has just been dealt.
-fn enter(take saves: Saves, take app: App) -> App {
-  id = app.id
-  if not saves.open(id, work => app.resume(work)) { app.message = :unreadable }
-  app.saves = saves
-  app
+  number = unused_number(saves, tent)
+  App.new(PlanId { tent, number }, generate(tent, number), saves)
 }
 
 // The other unfinished plans, last played first.
@@ -36,18 +44,20 @@ pub fn on_offer(app: App) -> List<Progress> {
     .map(other => { Progress { id: other.id, poles_up: other.game.poles.size } })
 }
 
+data Unfinished { id: PlanId, game: Game }
+
 // Up to `count` of the wanted plans, last played first. Each has to be dealt, which is slow, to see
 // whether its work is possible.
-fn unfinished(saves: Saves, count: Size, is_wanted: fn(PlanId) -> Bool) -> List<App> {
-  var apps = List<App>()
+fn unfinished(saves: Saves, count: Size, is_wanted: fn(PlanId) -> Bool) -> List<Unfinished> {
+  var plans = List<Unfinished>()
   for work in saves.all() {
-    if apps.size == count { break }
+    if plans.size == count { break }
     if work.is_finished or not is_wanted(work.id) { continue }
-    var app = App.deal(work.id.tent, work.id.number)
-    if app.resume(work) { apps.push(app) }
+    game = work.replay(generate(work.id.tent, work.id.number)) else continue
+    plans.push(Unfinished { id: work.id, game })
   }
 
-  apps
+  plans
 }
 
 // Any number will do for a plan, but a short one is easy to pass on.
@@ -80,5 +90,5 @@ pub fn deal(edit app: App, tent: Tent) {
 
 pub fn start_again(edit app: App) {
   app.saves.wipe(app.id)
-  app = App { ..App.new(copy app.game.puzzle, app.id), saves: app.saves }
+  app = App.new(app.id, app.game.puzzle, app.saves)
 }

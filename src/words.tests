@@ -3,7 +3,7 @@
 import ./canvas { Height, Square }
 import ./generate { Tent }
 import ./plan { Plan }
-import ./screens { Player, Screen }
+import ./screens { Player, Screen, dealt_app }
 import ./sketches { at }
 
 fn steps_between(one: Square, other: Square) -> Int {
@@ -176,7 +176,7 @@ fn doubt_every_hint(take app: App) -> List<Text> {
 test "each hint's sentences are true, and account for just the squares that it crosses out" {
   set_time_limit(120s)
   reasons = Tent.all.flat_map(tent => {
-    List.filled_by(3, i => i + 1).flat_map(number => doubt_every_hint(App.deal(tent, number)))
+    List.filled_by(3, i => i + 1).flat_map(number => doubt_every_hint(dealt_app(tent, number)))
   })
 
   // These plans have every kind of sentence between them.
@@ -187,5 +187,5 @@ test "each hint's sentences are true, and account for just the squares that it c
 
 test "they're true of a small plan of any number" (number: Int) {
   set_time_limit(120s)
-  expect doubt_every_hint(App.deal(:small, number)).size > 0
+  expect doubt_every_hint(dealt_app(:small, number)).size > 0
 }
