@@ -5,6 +5,8 @@ import ./plan { Plan, count_of, is_on_ground, is_pitched_on, solves }
 import ./puzzle { Puzzle }
 import ./reasons { is_too_tall_at }
 
+part history, proofs/game
+
 // A change to the poles or the pencil marks. `mark` rubs the mark out if it's already there.
 // `pencil_in` marks wherever a pole would be too tall for the roof height printed on that square.
 pub type Move = place(Pole) | take_down(Pole) | mark(Pole) | take_all_down | pencil_in(Square)
@@ -39,59 +41,9 @@ pub type Game {
   claim goes_on_from(@puzzle.plan, @done, @undone, @poles)
   claim every mark: Pole { @pencil_marks.has(mark) == is_marked(@done, mark) }
 
-spec fn is_marked(done: [Step], mark: Pole) -> Bool {
-  last = done.last() else return false
-  was_marked = is_marked(done[..done.size - 1], mark)
-  if last.move == :mark(mark) { not was_marked } else { was_marked or last.pencilled.has(mark) }
-}
-
-// Whether the step holds the marks that its move pencils in, when it's made after `done`.
-spec fn Step.follows(self, plan: Plan, done: [Step]) -> Bool {
-  :pencil_in(square) = @move else return @pencilled.is_empty()
-  not @pencilled.is_empty()
-    and @pencilled == too_tall_at(plan, square).filter(mark => not is_marked(done, mark))
-}
-
-// Whether the move can be made with the poles `before`, and leaves those `after`.
-spec fn is_move(plan: Plan, before: [Pole], move: Move, after: [Pole]) -> Bool {
-  match move {
-    :place(pole) => {
-      given = plan.stock.count_of(pole.height)
-      not before.has(pole) and after == before.filter(other => stays(other, pole, given)) + [pole]
-    }
-    :take_down(pole) =>
-      before.has(pole) and after == before.filter(other => other.square != pole.square)
-    :mark(_) | :pencil_in(_) => after == before
-    :take_all_down => not before.is_empty() and after.is_empty()
-  }
-}
-
-spec fn leads_to(plan: Plan, done: [Step], poles: [Pole]) -> Bool {
-  last = done.last() else return poles.is_empty()
-  earlier = done[..done.size - 1]
-  is_move(plan, last.poles, last.move, poles)
-    and last.follows(plan, earlier)
-    and leads_to(plan, earlier, last.poles)
-}
-
-spec fn goes_on_from(plan: Plan, done: [Step], undone: [Step], poles: [Pole]) -> Bool {
-  next = undone.last() else return true
-  is_move(plan, poles, next.move, next.poles)
-    and next.follows(plan, done)
-    and goes_on_from(plan, done + [Step { ..next, poles }], undone[..undone.size - 1], next.poles)
-}
-
 spec fn are_given(plan: Plan, poles: [Pole]) -> Bool {
   every height: Height {
     poles.count(pole => pole.height == height) <= plan.stock.count_of(height)
-  }
-}
-
-spec fn Step.fits(self, plan: Plan) -> Bool {
-  is_pitched_on(plan, @poles) and are_given(plan, @poles) and match @move {
-    :place(pole) | :take_down(pole) | :mark(pole) => plan.can_point_at(pole)
-    :take_all_down => true
-    :pencil_in(square) => is_on_ground(plan, square)
   }
 }
 
@@ -121,6 +73,10 @@ pub fn Game.spare(self, height: Height) -> Int {
 
 // Returns false if that would change nothing, or if the plan has no such mark. It's then no move.
 // The method for each kind of move returns the same.
+//
+// Saved work is replayed through this, but the keys call those five methods directly. Undo is
+// proved from the claims here, which cover the keys only because this does no more than call the
+// same methods. So a move's work belongs in its method, and a new kind of move needs an arm here.
 pub fn Game.make(edit self, move: Move) -> Bool {
   claim @puzzle == old @puzzle and @hints_shown == old @hints_shown
 
@@ -158,185 +114,6 @@ pub fn Game.make(edit self, move: Move) -> Bool {
     :take_all_down => @take_all_down()
     :pencil_in(square) => @pencil_in(square)
   }
-}
-
-// Only a new move ends what could be redone.
-fn record(edit done: List<Step>, edit undone: List<Step>, take step: Step) {
-  done.push(step)
-  undone.clear()
-}
-
-pub fn Game.toggle_mark(edit self, mark: Pole) -> Bool {
-  if not @puzzle.plan.can_point_at(mark) { return false }
-  record(edit @done, edit @undone, Step { move: :mark(mark), poles: @poles })
-  toggle(edit @pencil_marks, mark)
-  true
-}
-
-pub fn Game.pencil_in(edit self, square: Square) -> Bool {
-  claim @puzzle == old @puzzle and @hints_shown == old @hints_shown and @poles == old @poles
-  claim is_pencilled_in(@puzzle.plan, old @pencil_marks, @pencil_marks, square)
-  claim if result { @pencil_marks != old @pencil_marks } else { self == old self }
-
-  // It never leads the player away from a solution.
-  claim every poles: List<Pole> {
-    if solves(@puzzle.plan, poles) {
-      every pole in poles { @pencil_marks.has(pole) == (old @pencil_marks).has(pole) }
-    }
-  }
-
-  pencilled = too_tall_at(@puzzle.plan, square).filter(mark => not @pencil_marks.has(mark))
-  if pencilled.is_empty() { return false }
-
-  proof filter_same(
-    too_tall_at(@puzzle.plan, square),
-    mark => not @pencil_marks.has(mark),
-    mark => not is_marked(@done, mark),
-  )
-
-  @pencil_marks.extend(pencilled)
-  record(edit @done, edit @undone, Step { move: :pencil_in(square), poles: @poles, pencilled })
-  true
-}
-
-spec fn is_pencilled_in(plan: Plan, before: Set<Pole>, after: Set<Pole>, square: Square) -> Bool {
-  every mark: Pole {
-    after.has(mark) == (before.has(mark) or is_too_tall_at(plan, square, mark))
-  }
-}
-
-pub fn Game.take_all_down(edit self) -> Bool {
-  if @poles.is_empty() { return false }
-  record(edit @done, edit @undone, Step { move: :take_all_down, poles: replace(edit @poles, []) })
-  true
-}
-
-// Returns the move that was undone, or none at the plan's start.
-pub fn Game.undo(edit self) -> Move? {
-  claim @puzzle == old @puzzle and @hints_shown == old @hints_shown
-  claim @history() == (old self).history()
-  claim @undone.size == (old @undone).size + if result is none { 0 } else { 1 }
-
-  step = try @done.pop()
-  @undone.push(Step { ..step, poles: replace(edit @poles, step.poles) })
-  if step.move is :mark(mark) { toggle(edit @pencil_marks, mark) }
-  rub_out(edit @pencil_marks, step.pencilled)
-  step.move
-}
-
-pub fn Game.redo(edit self) -> Move? {
-  claim @puzzle == old @puzzle and @hints_shown == old @hints_shown
-
-  step = try @undone.pop()
-  @done.push(Step { ..step, poles: replace(edit @poles, step.poles) })
-  if step.move is :mark(mark) { toggle(edit @pencil_marks, mark) }
-  @pencil_marks.extend(step.pencilled)
-  step.move
-}
-
-// Undoing a move brings back the game as it was, down to what can be undone next. So this holds
-// for each move in turn, as far back as the plan's start.
-pub fn undo_reverses_a_move(before: Game, move: Move) -> Bool {
-  claim result
-
-  var game = copy before
-  if not (game.make(move) catch _ { false }) { return game == before }
-  game.undo() == move and game == Game { ..before, undone: game.undone }
-}
-
-// Redoing brings back the game exactly as it was before the undo, and the other way round.
-pub fn redo_reverses_undo(before: Game) -> Bool {
-  claim result
-
-  var game = copy before
-  move = game.undo() else return game == before and before.done.is_empty()
-  game.redo() == move and game == before
-}
-
-pub fn undo_reverses_redo(before: Game) -> Bool {
-  claim result
-
-  var game = copy before
-  move = game.redo() else return game == before and before.undone.is_empty()
-  game.undo() == move and game == before
-}
-
-// The moves that can be undone and then those that can be redone, in the order they were made.
-pub spec fn Game.history(self) -> [Move] { (@done + @undone.reversed()).map(step => step.move) }
-
-pub fn Game.moves(self) -> List<Move> {
-  claim result == @history()
-
-  (@done + @undone.reversed()).map(step => step.move)
-}
-
-pub fn Game.moves_undone(self) -> Size { @undone.size }
-
-// So the moves are all that has to be saved of the poles, the marks and their history.
-pub proof fn moves_settle_the_game(one: Game, other: Game) {
-  require one.puzzle == other.puzzle and one.hints_shown == other.hints_shown
-  require one.history() == other.history() and one.moves_undone() == other.moves_undone()
-  claim one == other
-
-  prove every i in 0..one.undone.size {
-    one.undone[i].move == one.history()[one.history().size - 1 - i]
-      and other.undone[i].move == other.history()[other.history().size - 1 - i]
-  }
-
-  same_past(one.puzzle.plan, one.done, one.poles, other.done, other.poles)
-  same_future(one.puzzle.plan, one.done, one.poles, one.undone, other.undone)
-}
-
-spec fn have_same_moves(one: [Step], other: [Step]) -> Bool {
-  one.size == other.size and every i in 0..one.size { one[i].move == other[i].move }
-}
-
-proof fn same_past(plan: Plan, one: [Step], poles: [Pole], other: [Step], other_poles: [Pole]) {
-  require leads_to(plan, one, poles),
-    leads_to(plan, other, other_poles),
-    have_same_moves(one, other)
-  claim one == other and poles == other_poles
-
-  if one.size > 0 {
-    last = one.size - 1
-    same_past(plan, one[..last], one[last].poles, other[..last], other[last].poles)
-  }
-}
-
-proof fn same_future(plan: Plan, done: [Step], poles: [Pole], one: [Step], other: [Step]) {
-  require goes_on_from(plan, done, one, poles),
-    goes_on_from(plan, done, other, poles),
-    have_same_moves(one, other)
-  claim one == other
-
-  if one.size > 0 {
-    last = one.size - 1
-    same_future(
-      plan,
-      done + [Step { ..one[last], poles }],
-      one[last].poles,
-      one[..last],
-      other[..last],
-    )
-  }
-}
-
-spec fn is_toggled(before: Set<Pole>, after: Set<Pole>, mark: Pole) -> Bool {
-  every other: Pole { after.has(other) == (before.has(other) != (other == mark)) }
-}
-
-fn toggle(edit marks: Set<Pole>, mark: Pole) {
-  claim is_toggled(old marks, marks, mark)
-
-  if marks.has(mark) { _ = marks.swap_remove(mark) } else { _ = marks.add(mark) }
-}
-
-fn rub_out(edit marks: Set<Pole>, unwanted: [Pole]) {
-  claim every mark: Pole {
-    marks.has(mark) == ((old marks).has(mark) and not unwanted.has(mark))
-  }
-
-  for mark in unwanted { marks.swap_remove(mark) }
 }
 
 // Puts a pole up, in place of any that's on its square. If it's the only one of its height and is
@@ -392,15 +169,6 @@ fn stays(pole: Pole, placed: Pole, given: Size) -> Bool {
   pole.square != placed.square and (given > 1 or pole.height != placed.height)
 }
 
-proof fn filter_counts_fewer(poles: [Pole], keeps: fn(Pole) -> Bool, height: Height) {
-  claim poles.filter(keeps).count(pole => pole.height == height)
-    <= poles.count(pole => pole.height == height)
-  claim if (any pole in poles { pole.height == height and not keeps(pole) }) {
-    poles.filter(keeps).count(pole => pole.height == height)
-      < poles.count(pole => pole.height == height)
-  }
-}
-
 pub fn Game.take_down(edit self, square: Square) -> Bool {
   claim @puzzle == old @puzzle and @hints_shown == old @hints_shown
   claim @poles == (old @poles).filter(pole => pole.square != square)
@@ -410,6 +178,106 @@ pub fn Game.take_down(edit self, square: Square) -> Bool {
   @poles.retain(pole => pole.square != square)
   true
 }
+
+pub fn Game.take_all_down(edit self) -> Bool {
+  if @poles.is_empty() { return false }
+  record(edit @done, edit @undone, Step { move: :take_all_down, poles: replace(edit @poles, []) })
+  true
+}
+
+pub fn Game.toggle_mark(edit self, mark: Pole) -> Bool {
+  if not @puzzle.plan.can_point_at(mark) { return false }
+  record(edit @done, edit @undone, Step { move: :mark(mark), poles: @poles })
+  toggle(edit @pencil_marks, mark)
+  true
+}
+
+pub fn Game.pencil_in(edit self, square: Square) -> Bool {
+  claim @puzzle == old @puzzle and @hints_shown == old @hints_shown and @poles == old @poles
+  claim is_pencilled_in(@puzzle.plan, old @pencil_marks, @pencil_marks, square)
+  claim if result { @pencil_marks != old @pencil_marks } else { self == old self }
+
+  // It never leads the player away from a solution.
+  claim every poles: List<Pole> {
+    if solves(@puzzle.plan, poles) {
+      every pole in poles { @pencil_marks.has(pole) == (old @pencil_marks).has(pole) }
+    }
+  }
+
+  pencilled = too_tall_at(@puzzle.plan, square).filter(mark => not @pencil_marks.has(mark))
+  if pencilled.is_empty() { return false }
+
+  proof filter_same(
+    too_tall_at(@puzzle.plan, square),
+    mark => not @pencil_marks.has(mark),
+    mark => not is_marked(@done, mark),
+  )
+
+  @pencil_marks.extend(pencilled)
+  record(edit @done, edit @undone, Step { move: :pencil_in(square), poles: @poles, pencilled })
+  true
+}
+
+spec fn is_pencilled_in(plan: Plan, before: Set<Pole>, after: Set<Pole>, square: Square) -> Bool {
+  every mark: Pole {
+    after.has(mark) == (before.has(mark) or is_too_tall_at(plan, square, mark))
+  }
+}
+
+// Only a new move ends what could be redone.
+fn record(edit done: List<Step>, edit undone: List<Step>, take step: Step) {
+  done.push(step)
+  undone.clear()
+}
+
+spec fn is_toggled(before: Set<Pole>, after: Set<Pole>, mark: Pole) -> Bool {
+  every other: Pole { after.has(other) == (before.has(other) != (other == mark)) }
+}
+
+fn toggle(edit marks: Set<Pole>, mark: Pole) {
+  claim is_toggled(old marks, marks, mark)
+
+  if marks.has(mark) { _ = marks.swap_remove(mark) } else { _ = marks.add(mark) }
+}
+
+fn rub_out(edit marks: Set<Pole>, unwanted: [Pole]) {
+  claim every mark: Pole {
+    marks.has(mark) == ((old marks).has(mark) and not unwanted.has(mark))
+  }
+
+  for mark in unwanted { marks.swap_remove(mark) }
+}
+
+// Returns the move that was undone, or none at the plan's start.
+pub fn Game.undo(edit self) -> Move? {
+  claim @puzzle == old @puzzle and @hints_shown == old @hints_shown
+  claim @history() == (old self).history()
+  claim @undone.size == (old @undone).size + if result is none { 0 } else { 1 }
+
+  step = try @done.pop()
+  @undone.push(Step { ..step, poles: replace(edit @poles, step.poles) })
+  if step.move is :mark(mark) { toggle(edit @pencil_marks, mark) }
+  rub_out(edit @pencil_marks, step.pencilled)
+  step.move
+}
+
+pub fn Game.redo(edit self) -> Move? {
+  claim @puzzle == old @puzzle and @hints_shown == old @hints_shown
+
+  step = try @undone.pop()
+  @done.push(Step { ..step, poles: replace(edit @poles, step.poles) })
+  if step.move is :mark(mark) { toggle(edit @pencil_marks, mark) }
+  @pencil_marks.extend(step.pencilled)
+  step.move
+}
+
+pub fn Game.moves(self) -> List<Move> {
+  claim result == @history()
+
+  (@done + @undone.reversed()).map(step => step.move)
+}
+
+pub fn Game.moves_undone(self) -> Size { @undone.size }
 
 pub fn Game.has_room_for_trapeze(self) -> Bool {
   claim result == every each in @puzzle.plan.measurements {
