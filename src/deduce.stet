@@ -91,6 +91,8 @@ spec fn are_left_by(plan: Plan, hints: [Hint], spots: [Pole]) -> Bool {
 pub fn heights_in(plan: Plan) -> List<Height> {
   claim every height: Height { result.has(height) == plan.stock.has(height) }
 
+  // These are all the values of Height. Filtering them needs no sort, after which the prover
+  // couldn't tell that this returns, and the claims that rest on it would say less.
   tallest_first: [Height; 10] = [9, 8, 7, 6, 5, 4, 3, 2, 1, 0]
   tallest_first.filter(height => plan.stock.has(height))
 }

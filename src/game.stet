@@ -1,7 +1,7 @@
 // One puzzle, and the player's work on it. This module knows nothing about the screen.
 import ./canvas { Height, Pole, Square, roof_height }
 import ./deduce { Hint, too_tall_at }
-import ./plan { Plan, count_of, is_on_ground, is_pitched_on, solves }
+import ./plan { Plan, count_height, is_on_ground, is_pitched_on, solves }
 import ./puzzle { Puzzle }
 import ./reasons { is_too_tall_at }
 
@@ -68,7 +68,7 @@ pub fn Game.spare(self, height: Height) -> Int {
   claim result == @puzzle.plan.stock.count_of(height) - @poles.count(pole => pole.height == height)
   claim result >= 0
 
-  count_of(@puzzle.plan.stock, height) - @poles.count(pole => pole.height == height)
+  count_height(@puzzle.plan.stock, height) - @poles.count(pole => pole.height == height)
 }
 
 // Returns false if that would change nothing, or if the plan has no such mark. It's then no move.
@@ -139,7 +139,7 @@ pub fn Game.place(edit self, pole: Pole) -> Bool {
       or @poles.has(other)
   }
 
-  given = count_of(@puzzle.plan.stock, pole.height)
+  given = count_height(@puzzle.plan.stock, pole.height)
   if given == 0 { fail Refusal.no_such_pole }
   if not @puzzle.plan.allows_pole_on(pole.square) { fail Refusal.not_allowed_there }
   if @poles.has(pole) { return false }

@@ -131,13 +131,14 @@ pub fn Plan.is_solved_by(self, poles: [Pole]) -> Bool {
   claim result == solves(self, poles)
 
   heights = poles.map(pole => pole.height)
-  (heights + @stock).all(height => count_of(heights, height) == count_of(@stock, height))
+  (heights + @stock).all(height => count_height(heights, height) == count_height(@stock, height))
     and poles.all(pole => @allows_pole_on(pole.square))
     and are_apart(poles.map(pole => pole.square))
     and @measurements.all(measurement => measurement.fit(poles) is :met)
 }
 
-pub fn count_of(heights: [Height], height: Height) -> Size {
+// A list's own `count_of` is a spec function, which only claims can call. This one runs.
+pub fn count_height(heights: [Height], height: Height) -> Size {
   claim result == heights.count_of(height)
 
   heights.count(other => other == height)

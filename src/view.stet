@@ -75,7 +75,7 @@ fn play_screen(app: App) {
 fn rack(app: App) -> List<Run> {
   var runs: List<Run> = [Run { text: "Poles " }]
   for height in heights_in(app.plan()) {
-    given = plan.count_of(app.plan().stock, height)
+    given = plan.count_height(app.plan().stock, height)
     spare = app.game.spare(height)
     poles = List.filled_by(given, i => if i < spare { "▲{height}" } else { "△{height}" }).join(" ")
     runs.push(

@@ -39,7 +39,6 @@ proof fn counts_fewer(poles: [Pole], narrow: fn(Pole) -> Bool, wide: fn(Pole) ->
 
 // If no more poles can reach the needs than there are needs, none of those poles can be spared.
 proof fn none_is_idle(plan: Plan, poles: List<Pole>, spots: [Pole], needs: [Measurement]) {
-  require spots.size <= 1 << 48, needs.size <= 1 << 48, poles.size <= 1 << 48
   require solves(plan, poles), are_among(poles, spots), are_separate(needs, spots)
   require every need in needs { need.height > 0 and plan.measurements.has(need) }
   require plan.stock.count(height => can_reach(height, needs, spots)) == needs.size
@@ -62,7 +61,6 @@ proof fn none_is_idle(plan: Plan, poles: List<Pole>, spots: [Pole], needs: [Meas
 
 // The poles that reach the needs from the spots are those that the earlier hints leave in reach.
 proof fn reach_is_the_same(plan: Plan, earlier: [Hint], spots: [Pole], needs: [Measurement]) {
-  require spots.size <= 1 << 48, needs.size <= 1 << 48
   require are_left_by(plan, earlier, spots), every need in needs { need.height > 0 }
   claim plan.stock.filter(height => can_reach(height, needs, spots))
     == plan.stock.filter(height => is_in_reach(plan, earlier, needs, height))
