@@ -52,8 +52,9 @@ spec fn Step.fits(self, plan: Plan) -> Bool {
 }
 
 // The next three functions are theorems, which nothing calls. A claim can't make a call that edits
-// a game, so each makes its calls on a copy, and claims that it returns true. They're public so
-// that they aren't taken for unused code.
+// a game, so each makes its calls on a copy, and claims that it returns true. They're public
+// because they're the module's promises, like `moves_settle_the_game`, and not steps in some other
+// proof.
 
 // Undoing a move brings back the game as it was, down to what can be undone next. So this holds
 // for each move in turn, as far back as the plan's start.
