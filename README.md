@@ -1,12 +1,77 @@
 # Poles for the Big Top
-A deduction puzzle for the terminal. Before daybreak, you have to raise a circus tent from a ground plan that gives only a few roof heights. Canvas drops one unit for each step from a pole, along rows and columns, and the highest support wins. Put up every pole so that the roof meets each measurement (`=4`), the trapeze has room (`≥3`) and the ring (`░`) stays clear. A side view rises as you work.
+This is a deduction puzzle that you play in a terminal. Before daybreak, you have to raise a circus tent from a ground plan that gives only a few roof heights. You're given poles of different heights, and you work out where each one stands. Every plan has one solution, and you never have to guess.
+
+The canvas drops one unit for each step from a pole. Steps go along rows and columns, so a diagonal neighbour is two steps away. Where several poles reach a square, the highest support wins, and where none does, the canvas lies on the ground, at 0.
+
+## Your first game
+You need Stet, and a UTF-8 terminal of at least 80 columns by 24 rows. Color helps, but isn't needed. In this folder, build the game and open the first small plan:
 
     stet build
-    tmp/main             # your last unfinished plan, or a new small one: 3 poles on 6 by 6
-    tmp/main medium      # your last unfinished medium plan, or a new one: 4 poles on 7 by 7
-    tmp/main large 1     # 6 poles on 9 by 7, and plan number 1
+    tmp/main small 1
 
-It needs a UTF-8 terminal of at least 80 by 24. Color helps, but isn't needed.
+The left of the screen shows this plan. Below it are your poles, which are a 6, a 4 and a 3.
+
+```text
+    a   b   c   d   e   f
+1 [ ·]  ·   ·   ·   ·   ·
+   =1
+2   ·   · ░ ·░░ ·░  ·   ·
+          ░≥3 ░≥3  =5
+3   ·   · ░ ·░░ ·░  ·   ·
+          ░░░░░░░░
+4   ·   ·   ·   ·   ·   ·
+   =0✓
+5   ·   ·   ·   ·   ·   ·
+   =1      =1
+6   ·   ·   ·   ·   ·   ·
+```
+
+Each square takes two lines. The upper one shows how high the roof is now, with a dot for 0, and the brackets on a1 are your cursor. The lower one shows what the plan asks for, which is called a measurement.
+- `=5` on e2 means that the roof has to be exactly 5 high there.
+- `░` is the ring, where no pole may stand.
+- `≥3` is the trapeze, which spans the ring and needs a roof of at least 3 over each of its squares.
+- `✓` follows a measurement that's met, and `!` follows one where the roof is too high.
+
+Now raise the tent.
+1. Only the 6 is tall enough for the `=5` on e2, so it has to stand one step from there. d2 is in the ring. From e1 it would lift a1 too high, and from e3 it would lift a4 off the ground. That leaves f2. Press Right five times, Down once, and then **6**. The trapeze now has room too.
+2. The 4 gives a1 its height of 1 from three steps away, on d1. Press Left twice, Up once, and then **4**.
+3. The 3 has to be two steps from both a5 and c5, without lifting a4, so it goes on b6. Press Left twice, Down five times, and then **3**.
+
+The side view on the right rises as you work, and the game ends like this:
+
+```text
+POLES FOR THE BIG TOP                                         small tent, plan 1
+    a   b   c   d   e   f
+1   1   2   3  ▲4   4   5               8▔                                ▗██▖
+   =1✓                                                                    ▝██▘
+2   1   2 ░ 3░░ 4░  5  ▲6                                              ▶
+          ░≥3✓░≥3✓ =5✓                  6▔                           ▂▅┃▅
+3   ·   1 ░ 2░░ 3░  4   5                                         ▁▄▇██┃▒
+          ░░░░░░░░                                             ▶▃▆█▒▒██┃▒
+4   ·   1   1   2   3   4               4▔             ▶     ▂▅┃▒██▒▒██┃▒
+   =0✓                                                ▁┃▄▄▄▄▇██┃▒██▒▒██┃▒
+5   1   2   1   1   2   3                           ▃▆█┃▒██▒▒██┃▒██▒▒██┃▒
+   =1✓     =1✓                          2▔       ▂▅▒▒██┃▒██ │o│ ▒██▒▒██┃▒
+6   2 [▲3]  2   1   1   2                        ██▒▒██┃▒██ ╰Λ╯ ▒██▒▒██┃▒
+                                                 ██▒▒██┃▒██▂▂▂▂▂▒██▒▒██┃▒
+                                        ▀▀▀▀▀▀▀▀▀▀▀▀▀▀▀▀▀▀▀▀▀▀▀▀▀▀▀▀▀▀▀▀▀▀▀▀▀▀▀▀
+                                                   a   b   c   d   e   f
+▲ pole   =4 roof exactly 4   ≥4 trapeze, roof 4 or more   ░ ring   × ruled out
+Poles  △6  △4 [△3]                                Roof 5 of 5   Trapeze has room
+
+The tent is up! Every measurement is met, and the show can go on. Press n for a
+new plan.
+```
+
+Press n and then s for another small plan, or q to quit. If you're ever stuck, press h, and a hint crosses out some squares and says why.
+
+## How to play
+A small tent has 3 poles on a ground of 6 by 6, a medium one has 4 on 7 by 7, and a large one has 6 on 9 by 7. A size and a number always give the same plan, and the top line shows both.
+- `tmp/main large 1` opens that plan, even if you've finished it.
+- `tmp/main medium` opens the unfinished medium plan that you played last, or else deals a new one.
+- `tmp/main` opens the unfinished plan of any size that you played last, or else deals a new small one.
+
+One pole is always picked, and has brackets round it in the list under the plan. The plan shows where that pole can't go, with `×` or `✗` for a hint's cross and `x` for a pencil mark, which is your own note.
 
 | Key | What it does |
 |-|-|
@@ -25,20 +90,20 @@ It needs a UTF-8 terminal of at least 80 by 24. Color helps, but isn't needed.
 | q | Quit |
 
 ## Your work is kept
-Each size and number keeps its own poles, pencil marks, hints, cursor, picked pole, and all that can be undone and redone. It's saved whenever you move, undo, redo or take a hint, and when you leave. It goes in the folder that `BIGTOP_SAVES` names, or else in `~/.local/state/bigtop`, in a file such as `large-1.work`.
+Each plan keeps its own poles, pencil marks, hints, cursor, picked pole, and all that can be undone and redone. The game saves whenever you make a move, undo, redo or take a hint, and again when you leave. Each plan has a file such as `large-1.work`, in the folder that `BIGTOP_SAVES` names, or else in `~/.local/state/bigtop`. If a file is damaged, that plan starts afresh when you open it by number, and says so.
 
-If saving fails, you can play on. The window holds that work, and tries again at each save and whenever you leave a plan. Until it's all saved, the top line shows "Not saved" on every plan. If the game ends first, it prints a line such as `bigtop: small 1 wasn't saved` for each plan, and q exits with 1.
+If saving fails, as it does on a full disk, you can play on. The game remembers that work, and tries again at each save and whenever you leave a plan. Until it's all saved, the top line shows "Not saved" on every plan. If the game ends first, it prints a line such as `bigtop: small 1 wasn't saved` for each plan, and q exits with 1.
 
-Several windows can share the folder. Leaving a plan, or trying a failed save or wipe again, never replaces readable work that the window hasn't seen, or brings back work that another window has wiped. The window's own work is then dropped, with no warning. There are four limits:
-- A move, undo, redo or hint is saved at once, even from an old window, so the last play wins. Starting a plan again likewise wipes it from any window.
-- Held work may still be saved if its plan had no saved work before and has none now, though another window played and wiped it in between.
+You can run the game in several windows at once. Suppose that you open a plan in one window, and then play it or wipe it in a second. Closing the first window doesn't undo what you did in the second, and nor does its next try at a save that had failed. The first window's own work is dropped, with no warning.
+
+Saving has four limits:
+- A move, undo, redo or hint is saved at once, even from an old window, so the window where you played last wins. Starting a plan again likewise wipes it from any window.
+- If a plan's very first save fails, and you then play and wipe that plan in another window, the first window may still save its work afterwards.
 - If you start a plan again while the folder has been moved away, the game finds nothing to wipe and gives no warning. The old work is back when the folder is.
 - A plan's file can't be a symbolic link, though the folder can. The game says that the work couldn't be read, can't save that plan, and leaves the linked file alone.
 
-Damaged work is never loaded: that plan starts afresh when you open it by number, and says so.
-
 ## What's proved
-The proofs cover the puzzle and the moves that you make in it. What the screen shows, which move each key makes, and how work gets to the disk and back are only tested.
+Stet's compiler proves the rules below for every plan and every move, where a test can try only some. The proofs cover the puzzle and the moves that you make in it. What the screen shows, which move each key makes, and how work gets to the disk and back are only tested.
 
 - **The roof.** Its height on a square is exactly the greatest that any pole gives it, and never below the ground.
 - **The plans.** No plan that's dealt has a second solution, counting equal poles as interchangeable, and no pole of its solution is on a measured square. It has a trapeze, which is over the ring and needs a height of at least 3.
@@ -60,28 +125,40 @@ The generator throws away a plan that fails any of these, and it's proved that n
 The search for measurements to weigh together has no proof, so each group that it proposes is checked before it becomes a hint.
 
 ## What's only tested
-- That the generator finds a plan, of the right difficulty and with no roof height to spare. A large one usually takes a fraction of a second, and the slowest of 400 took under two.
-- That a size and a number give the same plan in every version. src/golden/plans.txt holds 41 of them.
-- That the screen shows the whole plan. The tests read dealt plans back from it, and win by the crosses that they see there.
-- That no pole or pencil mark hides a hint's cross, and that no text has the color of its background, in 16 colors or 256.
-- That the side view of a finished tent has the heights of its poles and its roof.
-- The hints' sentences. The tests check each distance, square, pole and count in them against the plan on the screen.
-- The keys, what t says when it's refused, where u and r put the cursor, the order of the hints and all else that's drawn. After generated keys, including t, u, r and c, the poles, marks, cursor, picked pole, roof heights, signs and win on the screen are compared with a plain model.
-- That good work is read back and accepted, and that a file is refused if it's cut short or has a bit changed. Garbling is caught by a 32-bit checksum.
-- When work is saved, which plan opens, the list under n and starting again. The tests run the real `main` in several windows on a simulated disk, with kills, signals and a full disk, and cut the power during a save.
-- That a window never saves over work that it hasn't seen except by playing, keeps what failed to save, and says so. Two windows take drawn steps beside a plain model of those rules, while the drive fills up or goes away and the clock jumps about. What's printed at the end is tested for q, Ctrl-C, SIGHUP and SIGTERM.
+Tests check each of these on examples, and nothing proves them.
+- The generator finds a plan of the right difficulty, with no roof height to spare. A large one usually takes a fraction of a second, and the slowest of 400 took under two.
+- A size and a number give the same plan in every version. src/golden/plans.txt has 41 of them.
+- The screen shows the whole plan. The tests read dealt plans back from it, and win by the crosses that they see there.
+- No pole or pencil mark hides a hint's cross, and no text has the color of its background, in 16 colors or 256.
+- The side view of a finished tent has the heights of its poles and its roof.
+- The hints' sentences are true. The tests check each distance, square, pole and count in them against the plan on the screen.
+- Each key does what the table above says, t explains itself when it's refused, u and r put the cursor on the move, and the hints come in order. The tests press random keys, and compare the poles, marks, cursor, picked pole, roof heights, signs and win on the screen with a simple model of the game. All else that's drawn is likewise only tested.
+- Good work is read back and accepted, and a file is refused if it's cut short or has a bit changed. A 32-bit checksum catches garbling.
+- Work is saved when it should be, the right plan opens, n lists the right plans, and starting again wipes one. The tests run the whole game in several windows on a simulated disk, with kills, signals and a full disk, and they cut the power during a save.
+- A window replaces another's newer work only if you play or wipe the plan there. It keeps what failed to save, and says so. Two windows take random steps beside a simple model of those rules, while the drive fills up or goes away and the clock jumps about. What's printed at the end is tested for q, Ctrl-C, SIGHUP and SIGTERM.
 
 The tests also compare plans and hints with a separate solver that tries every arrangement, and play a large tent to the end in the built program, which they kill on the way.
 
 ## The code
+`stet prove --thorough` checks the proofs, and `stet test --thorough --scripts` runs the tests. A module's own tests are beside it, in a .tests file of the same name.
+
 | In src/ | What it has |
 |-|-|
+| main | The command line, and what's printed as the game ends |
 | canvas, plan | The roof's height, and the rules of the puzzle |
-| deduce | The hints, with their lemmas in proofs/, and the squares that t marks |
+| deduce | The hints, and the squares that t marks |
 | reasons | What it takes for a hint's reason to be true, and for t to mark a square |
 | puzzle, generate | Plans that have one solution, and how they're made |
-| game, app | The player's poles, marks, hints and moves, and the state of the interface |
-| work, saves | A plan's work as it's saved, the folder that holds it, and what's held when saving fails |
+| game | The player's poles, marks and hints, the five moves, and undo and redo |
+| history | What a game's history has to be, and what's proved of undo and redo |
+| proofs/ | The lemmas for deduce and game |
+| app | The state of the interface |
 | visits | Opening a plan, saving it as it's played, and leaving it |
+| work, save_folder | A plan's work as it's saved, and reading and writing its file |
+| save_rules | When a change is written, kept for later or dropped |
+| saves | One window's saves, which follow those rules |
 | view, words | The screen, its keys and its sentences |
 | ground_view, side_view, skyline, paints | The two pictures |
+| scenes/ | Tests of the whole game on a simulated disk, with a file for each subject |
+| windows.tests, exhaustive.tests | The model of two windows, and the separate solver |
+| screens.tests, sketches.tests | The tests' ways to play, to read the screen and to write down a plan |

@@ -1,4 +1,5 @@
-// Plays generated keys, and compares the screen with a plain model that's written from NOTES.md.
+// Plays generated keys, and compares the screen with a plain model that's written from README.md
+// and NOTES.md.
 import ./exhaustive { roof_over }
 import ./generate { Tent }
 import ./screens { Player, Screen, dealt_app, sample_app }

@@ -1,5 +1,5 @@
-// A slow solver that tries every arrangement. It's written from SPEC.md and NOTES.md, and shares no
-// function with the program.
+// A slow solver that tries every arrangement. It's written from SPEC.md and README.md, and shares
+// no function with the program.
 import ./canvas { Height, Pole, Square }
 import ./plan { Plan }
 

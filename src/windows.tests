@@ -1,5 +1,6 @@
-// Two windows take drawn steps on two plans, beside a plain model of NOTES.md's rules for saving.
-// The disk comes and goes, and the clock jumps about, which the model never looks at.
+// Two windows take drawn steps on two plans, beside a plain model of the rules for saving in
+// README.md and NOTES.md. The disk comes and goes, and the clock jumps about, which the model never
+// looks at.
 import clock { FakeClock, FakeRandom }
 import file_details
 import io
