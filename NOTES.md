@@ -42,6 +42,7 @@ These add to SPEC.md and README.md, and use four words in a special sense.
 ### Saving
 - A plan that I never played isn't saved, and a wiped one is as if I had never played it.
 - An empty BIGTOP_SAVES counts as unset. The folder is made when needed, and nothing is written elsewhere.
+- Held work gives way to readable work that its window hasn't seen, and to another window's wipe. A play or a wipe never gives way to a damaged file.
 - A folder that's out of reach isn't a wipe, and nor is a deleted one, or an empty one that stands in its place.
 - Leaving saves the cursor and the picked pole, unless another window has played or wiped the plan. Where I only looked, it never makes a file or replaces a damaged one. If leaving can't save them, they're held and tried again too, but with no warning.
 - The lines about unsaved plans go to standard error once the terminal is put back, by size and then number. Ctrl-C and signals keep their statuses.

@@ -37,7 +37,7 @@ Now raise the tent.
 2. The 4 gives a1 its height of 1 from three steps away, on d1. Press Left twice, Up once, and then **4**.
 3. The 3 has to be two steps from both a5 and c5, without lifting a4, so it goes on b6. Press Left twice, Down five times, and then **3**.
 
-The side view on the right rises as you work, and the game ends like this:
+The side view on the right rises as you work, and the finished tent looks like this:
 
 ```text
 POLES FOR THE BIG TOP                                         small tent, plan 1
